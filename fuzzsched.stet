@@ -1,0 +1,1 @@
+// Decides which saved inputs a fuzzing harness should mutate next, and for how many trials.
