@@ -1,5 +1,7 @@
-// What's known about one target's inputs: which are favored, and how often each branch is reached.
+// What's known about one target's inputs: which are favored, how often each branch is reached, and
+// so which input deserves the next trials.
 import ./cover { Branch, Cover, Input, InputId, RunTime }
+import ./usage { Trials, Usage }
 
 // What became of an input that was reported.
 pub type Verdict =
@@ -22,9 +24,14 @@ pub data Kept {
 // without building a set of its branches, which matters since nearly all reports are redundant.
 type Sightings { hits: Int = 0, last_report: Int = 0 }
 
+// `rarest_hits` is how often the input's rarest branch had been reached when that was last looked
+// up. Hits only grow, so it's never too high.
+type Standing { usage: Usage, rarest_hits: Int = 1 }
+
 pub type Corpus {
   pub readonly cover: Cover,
   seen: Map<Branch, Sightings> = Map(),
+  standings: Map<InputId, Standing> = Map(),
   reports: Int = 0,
 }
   // **Covering.** The favored inputs reach every branch that has been seen.
@@ -54,7 +61,71 @@ pub fn Corpus.report(edit self, branches: [Branch], run_time: RunTime) -> Verdic
 
   id = InputId(number)
   dropped = @cover.add(Input { id, branches: Set.of(branches), run_time })
+  most_spent = forget(edit @standings, dropped)
+
+  // A faster way to do the same thing takes over the trials that were spent on it. Otherwise noise
+  // in the timings would keep sending the same ground back to the front of the line.
+  @standings[id] = Standing {
+    usage: Usage { spent: if new_branches == 0 { most_spent } else { 0 } },
+  }
+
   :kept(Kept { input: id, new_branches, dropped })
+}
+
+// Returns the position, among the cover's members, of the input with the lowest cost. A tie goes to
+// the older input.
+pub fn Corpus.choose(edit self) -> Size {
+  require not @cover.members.is_empty()
+  claim result < @cover.members.size
+  claim identical(@cover, old @cover)
+
+  var best = 0, lowest = (F64.infinity(), 0)
+  for at, member in @cover.members {
+    input = member.input
+    edit standing = @standings[input.id]
+
+    // An input that loses on its old count would lose on its new one, so few have to be looked up.
+    if (standing.cost(input.run_time), Int(input.id)) > lowest { continue }
+    standing.rarest_hits = rarest_hits(@seen, input.branches)
+    rank = (standing.cost(input.run_time), Int(input.id))
+    if rank < lowest { (best, lowest) = (at, rank) }
+  }
+
+  best
+}
+
+// Notes that a worker has been given trials on a favored input.
+pub fn Corpus.hold(edit self, input: InputId, trials: Trials) {
+  @standings[input].usage.held += trials
+}
+
+// Notes that a worker has finished with an input, which may have been dropped in the meantime.
+pub fn Corpus.settle(edit self, input: InputId, granted: Trials, used: Trials) {
+  if edit @standings.get(input) is some(standing) { standing.usage.settle(granted, used) }
+}
+
+// The time that an input will have had after one more trial, multiplied by how common its rarest
+// branch is. Serving the lowest first gives ten times the time to a branch that's ten times as
+// rare. It's a float since the product can pass 128 bits.
+fn Standing.cost(self, run_time: RunTime) -> F64 {
+  (F64(@usage.total()) + 1.0) * F64(cover.micros_per_trial(run_time)) * F64(@rarest_hits)
+}
+
+fn rarest_hits(seen: Map<Branch, Sightings>, branches: Set<Branch>) -> Int {
+  var fewest = Int.max_value()
+  for branch in branches { fewest = min(fewest, seen[branch].hits) }
+  fewest
+}
+
+// Removes the standings of some inputs, and returns the most trials that were spent on any of them.
+fn forget(edit standings: Map<InputId, Standing>, inputs: [InputId]) -> Trials {
+  var most_spent: Trials = 0
+  for input in inputs {
+    standing = standings.swap_remove(input) else panic("a favored input has a standing")
+    most_spent = max(most_spent, standing.usage.spent)
+  }
+
+  most_spent
 }
 
 // Counts one hit on each branch, however often it's listed, and returns how many were new.

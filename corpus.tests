@@ -24,3 +24,73 @@ test "a branch that's listed twice is counted once" {
   _ = corpus.report([7, 7], 1ms)
   expect corpus.seen[7].hits == 2 and corpus.seen[0].hits == 1
 }
+
+fn Corpus.chosen_id(edit self) -> InputId {
+  at = @choose()
+  @cover.members[at].input.id
+}
+
+// Hands out trials one at a time, and returns how many each input got, in order of their ids.
+fn Corpus.share_out(edit self, trials: Int) -> List<Int> {
+  var given = List<Int>()
+  for _ in 0..trials {
+    id = @chosen_id()
+    @hold(id, 1)
+    @settle(id, 1, 1)
+    given.push(Int(id))
+  }
+
+  ids = @cover.members.map(member => Int(member.input.id)).sorted()
+  ids.map(id => given.count(each => each == id))
+}
+
+test "a branch that's nine times as rare earns nine times the trials" {
+  var corpus = Corpus.new()
+  _ = corpus.report([0, 1], 1ms)
+  _ = corpus.report([0, 2], 1ms)
+  for _ in 0..8 { _ = corpus.report([0, 1], 1ms) }
+  expect corpus.share_out(100) == [10, 90]
+}
+
+test "a branch stops being rewarded once it's common" {
+  var corpus = Corpus.new()
+  _ = corpus.report([1], 1ms)
+  _ = corpus.report([2], 1ms)
+  expect corpus.chosen_id() == InputId(1)
+  _ = corpus.report([1], 1ms)
+  expect corpus.chosen_id() == InputId(2)
+}
+
+test "inputs that are equally rare get equal time, and not equal trials" {
+  var corpus = Corpus.new()
+  _ = corpus.report([1], 4ms)
+  _ = corpus.report([2], 1ms)
+  expect corpus.share_out(100) == [20, 80]
+}
+
+test "an input that's too quick to measure doesn't take every trial" {
+  var corpus = Corpus.new()
+  _ = corpus.report([1], 0s)
+  _ = corpus.report([2], 3us)
+  expect corpus.share_out(100) == [75, 25]
+}
+
+test "trials count against an input while they're held, and not once they're handed back" {
+  var corpus = Corpus.new()
+  _ = corpus.report([1], 1ms)
+  _ = corpus.report([2], 1ms)
+  corpus.hold(InputId(1), 50)
+  expect corpus.chosen_id() == InputId(2)
+  corpus.settle(InputId(1), 50, 0)
+  expect corpus.chosen_id() == InputId(1)
+}
+
+test "a faster copy of an input doesn't start afresh, but a discovery does" {
+  var corpus = Corpus.new()
+  _ = corpus.report([1], 9ms)
+  expect corpus.share_out(30) == [30]
+  _ = corpus.report([1], 8ms)
+  expect corpus.standings[InputId(2)].usage.spent == 30
+  _ = corpus.report([1, 2], 8ms)
+  expect corpus.standings[InputId(3)].usage.spent == 0
+}

@@ -9,6 +9,9 @@ pub type InputId = distinct Int
 // How long an input takes to run once.
 pub type RunTime = Duration where it >= 0s
 
+// A run that was too quick to measure still took some time.
+pub fn micros_per_trial(run_time: RunTime) -> Int { max(run_time.micros(), 1) }
+
 pub data Input { id: InputId, branches: Set<Branch>, run_time: RunTime }
 
 // `witness` is a branch that no other member reaches. While that stays so, one lookup shows that
