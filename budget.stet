@@ -1,0 +1,82 @@
+// Accounts for every trial of an engagement: each is available, held by a worker, or spent.
+import ./cover { InputId }
+import ./target { TargetId }
+import ./usage { Trials }
+
+// No two grants of one scheduler have the same id.
+pub type GrantId = distinct Int
+
+// One worker's job, which is to run up to `trials` altered copies of an input.
+pub data Grant { id: GrantId, target: TargetId, input: InputId, trials: Trials }
+
+// Why a grant couldn't be settled. Nothing has changed.
+pub type SettleError =
+  // It has been settled already, or was never given.
+  | not_open(GrantId)
+  // The worker says that it ran more trials than it was given. The grant is still open.
+  | overrun(Grant)
+
+SettleError is Shown {
+  fn text(self) -> Text {
+    match self {
+      :not_open(id) => "grant {Int(id)} isn't open"
+      :overrun(grant) =>
+        "grant {Int(grant.id)} was for only {grant.trials.with_noun("trial", "trials")}"
+    }
+  }
+}
+
+pub type Budget {
+  pub readonly total: Trials,
+  pub readonly available: Trials,
+  pub readonly spent: Trials = 0,
+  pub readonly open: Map<GrantId, Grant> = Map(),
+  grants_given: Int = 0,
+}
+  // **Budget.** No trial appears or vanishes.
+  claim @available + @open.values().sum(grant => grant.trials) + @spent == @total
+  claim every id, grant in @open { grant.id == id and Int(id) <= @grants_given }
+  claim every method { @total == old @total }
+
+pub fn Budget.new(total: Trials) -> Budget {
+  claim result.total == total and result.available == total
+
+  Budget { total, available: total }
+}
+
+pub fn Budget.grant(edit self, target: TargetId, input: InputId, trials: Trials) -> Grant {
+  require trials <= @available
+  claim result.target == target and result.input == input and result.trials == trials
+  claim @available == old @available - trials and @spent == old @spent
+  claim not (old @open).has(result.id) and @open.get(result.id) == result
+  claim every other: GrantId {
+    other == result.id or @open.get(other) == (old @open).get(other)
+  }
+
+  @grants_given += 1
+  grant = Grant { id: GrantId(@grants_given), target, input, trials }
+  @available -= trials
+  @open[grant.id] = grant
+  grant
+}
+
+// Closes a grant, and returns it. The trials that weren't used are available again.
+pub fn Budget.settle(edit self, id: GrantId, used: Trials) -> Grant fails SettleError {
+  claim succeeds == ((old @open).get(id) is some(grant) and used <= grant.trials)
+  claim if fails { identical(self, old self) }
+  claim if succeeds {
+    (old @open).get(id) == result
+      and not @open.has(id)
+      and @available == old @available + result.trials - used
+      and @spent == old @spent + used
+  }
+
+  claim every other: GrantId { other == id or @open.get(other) == (old @open).get(other) }
+
+  grant = copy (@open.get(id) else fail :not_open(id))
+  if used > grant.trials { fail :overrun(grant) }
+  @open.swap_remove(id)
+  @available += grant.trials - used
+  @spent += used
+  grant
+}
