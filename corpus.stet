@@ -72,11 +72,10 @@ pub fn Corpus.report(edit self, branches: [Branch], run_time: RunTime) -> Verdic
   :kept(Kept { input: id, new_branches, dropped })
 }
 
-// Returns the position, among the cover's members, of the input with the lowest cost. A tie goes to
-// the older input.
-pub fn Corpus.choose(edit self) -> Size {
+// Returns the favored input with the lowest cost, and its run time. A tie goes to the older input.
+pub fn Corpus.choose(edit self) -> (InputId, RunTime) {
   require not @cover.members.is_empty()
-  claim result < @cover.members.size
+  claim any member in @cover.members { member.input.id == result.0 }
   claim identical(@cover, old @cover)
 
   var best = 0, lowest = (F64.infinity(), 0)
@@ -91,7 +90,8 @@ pub fn Corpus.choose(edit self) -> Size {
     if rank < lowest { (best, lowest) = (at, rank) }
   }
 
-  best
+  chosen = @cover.members[best].input
+  (chosen.id, chosen.run_time)
 }
 
 // Notes that a worker has been given trials on a favored input.

@@ -1,7 +1,37 @@
 // Decides which saved inputs a fuzzing harness should mutate next, and for how many trials.
+import ./budget { Budget, Grant, GrantId, SettleError }
 import ./corpus { Corpus, Verdict }
 import ./cover { Branch, InputId, RunTime }
-import ./target { Target, TargetId }
+import ./target { Target, TargetId, can_pay_minimums, next_in_line, total_minimum, total_owed }
+import ./usage { Trials }
+
+pub type GrantSize = Int where it >= 1
+
+pub data Settings {
+  // The most trials that the engagement may run, over all its targets.
+  budget: Trials,
+
+  // A round gives each active target its minimum share, and then this many more trials to those
+  // that are least stalled.
+  bonus_per_round: Trials,
+
+  // The most trials in one grant.
+  max_grant: GrantSize = 1000,
+
+  // A slow input gets only as many trials at once as should fit in this time, but at least one.
+  grant_time: RunTime = 1s,
+}
+
+// What a free worker should do.
+pub type Next =
+  // Run these trials, and then call `settle`.
+  | work(Grant)
+  // Other workers hold all the trials that are left. Ask again when one of them has settled.
+  | wait
+  // There are trials left, but no target is active.
+  | no_active_target
+  // The whole budget has been spent.
+  | finished
 
 // Why a call was refused. A refused call changes nothing.
 pub type Refusal = unknown_target(TargetId)
@@ -18,7 +48,30 @@ Refusal is Shown {
 pub data Favored { input: InputId, branches: List<Branch>, run_time: RunTime }
 
 // Schedules one engagement. The workers share it, and the harness keeps the inputs' bytes.
-pub type Scheduler { targets: List<Target> = [] }
+pub type Scheduler {
+  settings: Settings,
+  budget: Budget,
+  targets: List<Target> = [],
+  round: Int = 1,
+  bonus_left: Trials,
+}
+  // **Budget.** The trials that are spent, and those that workers hold, never exceed the budget.
+  claim @budget.spent + @budget.open.values().sum(grant => grant.trials) <= @settings.budget
+  claim @budget.total == @settings.budget
+  claim every method { @settings == old @settings }
+  claim every method except [next, settle] { identical(@budget, old @budget) }
+
+  // **Minimum share.** Only `next` can end a round, or lower what a target is owed.
+  claim every method except [next] {
+    @round == old @round
+      and every at, was in old @targets { at < @targets.size and @targets[at].owed == was.owed }
+  }
+  claim every method {
+    every at, was in old @targets {
+      at < @targets.size and @targets[at].minimum_share == was.minimum_share
+    }
+  }
+
   // **Covering.** No call loses a branch.
   claim every method {
     every at in 0..(old @targets).size {
@@ -30,11 +83,19 @@ pub type Scheduler { targets: List<Target> = [] }
     }
   }
 
-export fn Scheduler.new() -> Scheduler { Scheduler {} }
+export fn Scheduler.new(settings: Settings) -> Scheduler {
+  claim result.settings == settings and result.budget.available == settings.budget
 
-// Adds a target, which has no inputs until some are reported.
-export fn Scheduler.add_target(edit self) -> TargetId {
-  @targets.push(Target { corpus: Corpus.new() })
+  Scheduler { settings, budget: Budget.new(settings.budget), bonus_left: settings.bonus_per_round }
+}
+
+// Adds a target that gets at least `minimum_share` trials in each round, starting with this one. It
+// becomes active when its first input is kept.
+export fn Scheduler.add_target(edit self, minimum_share: Trials) -> TargetId {
+  claim @targets[Int(result)].minimum_share == minimum_share
+  claim @targets[Int(result)].owed == minimum_share
+
+  @targets.push(Target { corpus: Corpus.new(), minimum_share, owed: minimum_share })
   TargetId(@targets.size - 1)
 }
 
@@ -56,7 +117,48 @@ export fn Scheduler.report(
   }
 
   at = @position(target)
-  @targets[at].corpus.report(branches, run_time)
+  verdict = @targets[at].corpus.report(branches, run_time)
+  if verdict is :kept(kept) and kept.new_branches > 0 { @targets[at].since_discovery.spent = 0 }
+  verdict
+}
+
+// Gives a free worker an input and a number of trials, which are held until the grant is settled.
+export fn Scheduler.next(edit self) -> Next {
+  if @budget.available == 0 {
+    return if @budget.open.is_empty() { :finished } else { :wait }
+  }
+
+  if not @targets.any(each => each.is_active()) { return :no_active_target }
+  if @can_begin_round() {
+    @round += 1
+    @bonus_left = @settings.bonus_per_round
+    for edit each in @targets { each.owed = each.minimum_share }
+  }
+
+  at = next_in_line(@targets)
+  edit chosen = @targets[at]
+  (input, run_time) = chosen.corpus.choose()
+  var trials = min(@settings.grant_size(run_time), @budget.available)
+  if chosen.owed > 0 {
+    trials = min(trials, chosen.owed)
+    chosen.owed -= trials
+  } else if @bonus_left > 0 {
+    trials = min(trials, @bonus_left)
+    @bonus_left -= trials
+  }
+
+  chosen.corpus.hold(input, trials)
+  chosen.since_discovery.held += trials
+  :work(@budget.grant(TargetId(at), input, trials))
+}
+
+// Closes a grant, of which `used` trials were run, and returns the rest to the budget. Report what
+// the trials found first. Every grant has to be settled, even if its worker has died.
+export fn Scheduler.settle(edit self, grant: GrantId, used: Trials) fails SettleError {
+  closed = @budget.settle(grant, used)
+  edit served = @targets[Int(closed.target)]
+  served.corpus.settle(closed.input, closed.trials, used)
+  served.since_discovery.settle(closed.trials, used)
 }
 
 // Lists a target's favored inputs, slowest first. Between them, they reach every branch that has
@@ -74,6 +176,18 @@ export fn Scheduler.favored(self, target: TargetId) -> List<Favored> fails Refus
     input = member.input
     Favored { input: input.id, branches: input.branches.keys(), run_time: input.run_time }
   })
+}
+
+// A round that can't pay every minimum share never begins. The last one runs on instead, and what's
+// left of the budget goes the same way as its bonus.
+fn Scheduler.can_begin_round(self) -> Bool {
+  @bonus_left == 0
+    and not @targets.any(each => each.is_owed())
+    and can_pay_minimums(@targets, @budget.available)
+}
+
+fn Settings.grant_size(self, run_time: RunTime) -> GrantSize {
+  (@grant_time.micros() / cover.micros_per_trial(run_time)).clamp(1, @max_grant)
 }
 
 fn Scheduler.position(self, target: TargetId) -> Size fails Refusal {

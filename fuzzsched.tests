@@ -1,7 +1,34 @@
+fn engagement(budget: Trials, bonus_per_round: Trials = 0, max_grant: GrantSize = 10) -> Scheduler {
+  Scheduler.new(Settings { budget, bonus_per_round, max_grant })
+}
+
+fn Scheduler.add_seeded(edit self, minimum_share: Trials, run_time: RunTime = 1ms) -> TargetId {
+  id = @add_target(minimum_share)
+  _ = @report(id, [0], run_time)
+  id
+}
+
+fn Scheduler.take_work(edit self) -> Grant {
+  :work(grant) = @next() else panic("there should be work")
+  grant
+}
+
+// Runs some grants in full, and returns the target and the trials of each.
+fn Scheduler.run(edit self, grants: Int) -> List<(Int, Int)> {
+  var given = List<(Int, Int)>()
+  for _ in 0..grants {
+    grant = @take_work()
+    @settle(grant.id, grant.trials)
+    given.push((Int(grant.target), grant.trials))
+  }
+
+  given
+}
+
 test "each target has its own branches" {
-  var scheduler = Scheduler.new()
-  vault = scheduler.add_target()
-  token = scheduler.add_target()
+  var scheduler = engagement(100)
+  vault = scheduler.add_target(1)
+  token = scheduler.add_target(1)
   expect scheduler.report(vault, [1, 2, 1], 1ms) is :kept(_)
   expect scheduler.report(token, [2], 3ms) is :kept(_)
   expect scheduler.favored(vault)
@@ -10,9 +37,121 @@ test "each target has its own branches" {
 }
 
 test "a target that was never added is refused" {
-  var scheduler = Scheduler.new()
-  _ = scheduler.add_target()
+  var scheduler = engagement(100)
+  _ = scheduler.add_target(1)
   stranger = TargetId(each(-1, 1))
   expect scheduler.report(stranger, [1], 1ms) fails :unknown_target(_)
   expect scheduler.favored(stranger) fails :unknown_target(_)
+}
+
+test "there's no work until a target has an input that reaches something" {
+  var scheduler = engagement(100)
+  expect scheduler.next() == :no_active_target
+  vault = scheduler.add_target(5)
+  _ = scheduler.report(vault, [], 1ms)
+  expect scheduler.next() == :no_active_target
+  _ = scheduler.report(vault, [1], 1ms)
+  expect scheduler.run(1) == [(0, 5)]
+}
+
+test "a worker waits while others hold the last trials, and gets those that they hand back" {
+  var scheduler = engagement(10)
+  _ = scheduler.add_seeded(10)
+  first = scheduler.take_work()
+  expect scheduler.next() == :wait
+  scheduler.settle(first.id, 7)
+  expect scheduler.run(1) == [(0, 3)]
+  expect scheduler.next() == :finished
+}
+
+test "a round gives out the minimum shares in turn, and then its bonus" {
+  var scheduler = engagement(1000, bonus_per_round: 12)
+  _ = scheduler.add_seeded(25)
+  _ = scheduler.add_seeded(4)
+  expect scheduler.run(6) == [(0, 10), (1, 4), (0, 10), (0, 5), (1, 10), (1, 2)]
+  expect scheduler.round == 1
+  expect scheduler.run(1) == [(0, 10)] and scheduler.round == 2
+}
+
+test "a target that stays stalled gets its minimum in every round, and no more" {
+  var scheduler = engagement(1_000_000, bonus_per_round: 10)
+  busy = scheduler.add_seeded(2)
+  _ = scheduler.add_seeded(3)
+  for round in 1..=500 {
+    expect scheduler.run(2) == [(0, 2), (1, 3)]
+    _ = scheduler.report(busy, [u64(round)], 1ms)
+    expect scheduler.run(1) == [(0, 10)] and scheduler.round == round
+  }
+}
+
+test "a new branch brings the bonus back to a stalled target, but a faster input doesn't" {
+  var scheduler = engagement(1000, bonus_per_round: 100)
+  _ = scheduler.add_seeded(1)
+  stalled = scheduler.add_seeded(50)
+  _ = scheduler.run(6)
+  expect scheduler.report(stalled, [0], 5us) is :kept(_)
+  expect scheduler.run(1) == [(0, 10)]
+  _ = scheduler.report(stalled, [0, 1], 1ms)
+  expect scheduler.run(1) == [(1, 10)]
+}
+
+test "workers that ask at the same time are spread over equal targets" {
+  var scheduler = engagement(1000, bonus_per_round: 100)
+  _ = scheduler.add_seeded(0)
+  _ = scheduler.add_seeded(0)
+  for expected in [0, 1, 0, 1] { expect scheduler.take_work().target == TargetId(expected) }
+}
+
+test "a target that joins during a round gets its minimum in that round" {
+  var scheduler = engagement(1000, bonus_per_round: 20)
+  _ = scheduler.add_seeded(5)
+  _ = scheduler.run(2)
+  _ = scheduler.add_seeded(7)
+  expect scheduler.run(1) == [(1, 7)] and scheduler.round == 1
+}
+
+test "a target whose grants always come back unused doesn't hold up the others" {
+  var scheduler = engagement(1000)
+  broken = scheduler.add_seeded(5)
+  _ = scheduler.add_seeded(5)
+  for _ in 0..3 {
+    grant = scheduler.take_work()
+    expect grant.target == broken
+    scheduler.settle(grant.id, 0)
+    expect scheduler.run(1) == [(1, 5)]
+  }
+}
+
+test "trials that are too few for another round lengthen the last one" {
+  var scheduler = engagement(17)
+  _ = scheduler.add_seeded(6)
+  _ = scheduler.add_seeded(4)
+  expect scheduler.run(3) == [(0, 6), (1, 4), (1, 7)]
+  expect scheduler.round == 1 and scheduler.next() == :finished
+}
+
+test "the budget wins when it can't pay for the first round" {
+  var scheduler = engagement(25)
+  _ = scheduler.add_seeded(Int.max_value())
+  _ = scheduler.add_seeded(Int.max_value())
+  expect scheduler.run(3) == [(0, 10), (1, 10), (0, 5)]
+  expect scheduler.next() == :finished
+}
+
+test "a slow input is handed out in smaller grants" {
+  var scheduler = engagement(1000)
+  _ = scheduler.add_seeded(50, 300ms)
+  _ = scheduler.add_seeded(50, 1h)
+  _ = scheduler.add_seeded(50, 0s)
+  expect scheduler.run(3) == [(0, 3), (1, 1), (2, 10)]
+}
+
+test "a grant can be settled after its input has been dropped" {
+  var scheduler = engagement(100)
+  vault = scheduler.add_seeded(10)
+  grant = scheduler.take_work()
+  :kept(kept) = scheduler.report(vault, [0, 1], 1ms) else panic("it reached a new branch")
+  expect kept.dropped == [grant.input]
+  scheduler.settle(grant.id, 4)
+  expect scheduler.budget.available == 96 and scheduler.take_work().input == kept.input
 }

@@ -1,7 +1,64 @@
-// One contract, or one entry point, that's being fuzzed.
+// One contract, or one entry point, that's being fuzzed, and the rule for whose turn it is.
 import ./corpus { Corpus }
+import ./usage { Trials, Usage }
 
 // Targets are numbered from 0, in the order that they were added.
 pub type TargetId = distinct Int
 
-pub data Target { corpus: Corpus }
+pub data Target {
+  corpus: Corpus,
+  minimum_share: Trials,
+
+  // The part of its minimum share that it hasn't been granted yet in this round.
+  owed: Trials,
+
+  // The larger this is, the more stalled the target is.
+  since_discovery: Usage = Usage {},
+}
+
+pub fn Target.is_active(self) -> Bool { not @corpus.cover.members.is_empty() }
+
+pub fn Target.is_owed(self) -> Bool { @is_active() and @owed > 0 }
+
+pub spec fn Target.stalled_for(self) -> Int { @since_discovery.spent + @since_discovery.held }
+
+pub spec fn total_owed(targets: [Target]) -> Int {
+  targets.sum(target => if target.is_active() { target.owed } else { 0 })
+}
+
+pub spec fn total_minimum(targets: [Target]) -> Int {
+  targets.sum(target => if target.is_active() { target.minimum_share } else { 0 })
+}
+
+// Says whether `available` trials are enough to give every active target its minimum share.
+pub fn can_pay_minimums(targets: [Target], available: Trials) -> Bool {
+  claim result == (total_minimum(targets) <= available)
+
+  targets.sum(target => if target.is_active() { i128(target.minimum_share) } else { 0 })
+    <= available
+}
+
+// Returns the position of the active target that's served next. Those that are owed trials come
+// first, and take turns, so that a budget too small for them all is still spread among them. After
+// that it's the least stalled. A tie goes to the older target.
+pub fn next_in_line(targets: [Target]) -> Size {
+  require targets.any(target => target.is_active())
+  claim result < targets.size and targets[result].is_active()
+  claim targets[result].owed > 0 or every other in targets {
+    if other.is_active() {
+      other.owed == 0 and targets[result].stalled_for() <= other.stalled_for()
+    }
+  }
+
+  targets.find_min_by(target => target.rank()) else panic("one target is active")
+}
+
+fn Target.rank(self) -> (Int, Int) {
+  if not @is_active() {
+    (2, 0)
+  } else if @owed > 0 {
+    (0, @minimum_share - @owed)
+  } else {
+    (1, @since_discovery.total())
+  }
+}
