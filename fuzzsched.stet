@@ -2,7 +2,7 @@
 import ./budget { Budget, Grant, GrantId, SettleError }
 import ./corpus { Corpus, Verdict }
 import ./cover { Branch, InputId, RunTime }
-import ./target { Target, TargetId, can_pay_minimums, next_in_line, total_minimum, total_owed }
+import ./target { Target, TargetId, can_pay_minimums, next_in_line, renew_shares, total_owed }
 import ./usage { Trials }
 
 pub type GrantSize = Int where it >= 1
@@ -124,6 +124,63 @@ export fn Scheduler.report(
 
 // Gives a free worker an input and a number of trials, which are held until the grant is settled.
 export fn Scheduler.next(edit self) -> Next {
+  spec was = old @targets
+  spec has_trials = old @budget.available > 0
+
+  // A worker is only turned away when there's nothing to give it, and then nothing changes.
+  claim match result {
+    :work(_) => has_trials and was.any(each => each.is_active())
+    :no_active_target => has_trials and not was.any(each => each.is_active())
+    :wait => not has_trials and not @budget.open.is_empty()
+    :finished => @budget.spent == @settings.budget
+  }
+
+  claim result is :work(_) or identical(self, old self)
+
+  // **Budget.** A grant's trials come out of those that are available, and are on the books.
+  claim if result is :work(grant) {
+    1 <= grant.trials <= @settings.max_grant
+      and @budget.available == old @budget.available - grant.trials
+      and @budget.spent == old @budget.spent
+      and not (old @budget).open.has(grant.id)
+      and @budget.open.get(grant.id) == grant
+  }
+
+  // It's for a favored input of an active target.
+  claim if result is :work(grant) {
+    was[Int(grant.target)].is_active()
+      and any member in was[Int(grant.target)].corpus.cover.members {
+        member.input.id == grant.input
+      }
+  }
+
+  // **Minimum share.** A round only ends when no active target is owed anything. Each is then owed
+  // its whole share again, and only a grant to that target pays it off.
+  claim if @round != old @round {
+    @round == old @round + 1 and every each in was { not each.is_active() or each.owed == 0 }
+  }
+
+  claim if result is :work(grant) {
+    every at, each in was {
+      due = if @round != old @round { each.minimum_share } else { each.owed }
+      @targets[at].owed == max(due - if at == Int(grant.target) { grant.trials } else { 0 }, 0)
+    }
+  }
+
+  // Trials that a target is owed are never given away, and a new round can always pay what it owes.
+  claim if @round != old @round or total_owed(was) <= old @budget.available {
+    total_owed(@targets) <= @budget.available
+  }
+
+  // **Stalls.** A target only gets more than its minimum if no active one is less stalled.
+  claim if result is :work(grant) {
+    served = was[Int(grant.target)]
+    grant.trials <= (if @round != old @round { served.minimum_share } else { served.owed })
+      or every other in was {
+        not other.is_active() or served.stalled_for() <= other.stalled_for()
+      }
+  }
+
   if @budget.available == 0 {
     return if @budget.open.is_empty() { :finished } else { :wait }
   }
@@ -132,7 +189,7 @@ export fn Scheduler.next(edit self) -> Next {
   if @can_begin_round() {
     @round += 1
     @bonus_left = @settings.bonus_per_round
-    for edit each in @targets { each.owed = each.minimum_share }
+    renew_shares(edit @targets)
   }
 
   at = next_in_line(@targets)
@@ -155,6 +212,15 @@ export fn Scheduler.next(edit self) -> Next {
 // Closes a grant, of which `used` trials were run, and returns the rest to the budget. Report what
 // the trials found first. Every grant has to be settled, even if its worker has died.
 export fn Scheduler.settle(edit self, grant: GrantId, used: Trials) fails SettleError {
+  // **Refunds.** Exactly the unused trials come back, and the grant can't be settled again.
+  claim match (old @budget).open.get(grant) {
+    some(given) if used <= given.trials => succeeds
+      and not @budget.open.has(grant)
+      and @budget.available == old @budget.available + given.trials - used
+      and @budget.spent == old @budget.spent + used
+    else => fails and identical(self, old self)
+  }
+
   closed = @budget.settle(grant, used)
   edit served = @targets[Int(closed.target)]
   served.corpus.settle(closed.input, closed.trials, used)

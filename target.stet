@@ -38,6 +38,17 @@ pub fn can_pay_minimums(targets: [Target], available: Trials) -> Bool {
     <= available
 }
 
+pub fn renew_shares(edit targets: List<Target>) {
+  claim targets.size == (old targets).size
+  claim every at, was in old targets {
+    identical(targets[at], Target { ..was, owed: was.minimum_share })
+  }
+
+  claim total_owed(targets) == total_minimum(old targets)
+
+  for edit target in targets { target.owed = target.minimum_share }
+}
+
 // Returns the position of the active target that's served next. Those that are owed trials come
 // first, and take turns, so that a budget too small for them all is still spread among them. After
 // that it's the least stalled. A tie goes to the older target.
