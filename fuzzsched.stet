@@ -47,6 +47,19 @@ Refusal is Shown {
 // A favored input, as it was reported, but with each branch listed once.
 pub data Favored { input: InputId, branches: List<Branch>, run_time: RunTime }
 
+// `available`, `held` and `spent` add up to the budget.
+pub data Progress { round: Int, available: Trials, held: Trials, spent: Trials }
+
+pub data TargetProgress {
+  // It's active if it has a favored input and isn't paused.
+  is_active: Bool,
+  branches_seen: Size,
+  favored_inputs: Size,
+
+  // The trials in the grants that have been settled since it last reached a new branch.
+  trials_since_discovery: Trials,
+}
+
 // Schedules one engagement. The workers share it, and the harness keeps the inputs' bytes.
 pub type Scheduler {
   settings: Settings,
@@ -69,6 +82,11 @@ pub type Scheduler {
   claim every method {
     every at, was in old @targets {
       at < @targets.size and @targets[at].minimum_share == was.minimum_share
+    }
+  }
+  claim every method except [set_paused] {
+    every at, was in old @targets {
+      at < @targets.size and @targets[at].is_paused == was.is_paused
     }
   }
 
@@ -97,6 +115,20 @@ export fn Scheduler.add_target(edit self, minimum_share: Trials) -> TargetId {
 
   @targets.push(Target { corpus: Corpus.new(), minimum_share, owed: minimum_share })
   TargetId(@targets.size - 1)
+}
+
+// Stops handing out a target, or starts again. It keeps its inputs, and can still be reported on.
+// Its open grants still have to be settled.
+export fn Scheduler.set_paused(edit self, target: TargetId, is_paused: Bool) fails Refusal {
+  claim succeeds == (0 <= Int(target) < (old @targets).size)
+  claim if succeeds {
+    @targets[Int(target)].is_paused == is_paused
+  } else {
+    identical(self, old self)
+  }
+
+  at = @position(target)
+  @targets[at].is_paused = is_paused
 }
 
 // Records the branches that one run of an input reached, in any order, and how long it took. Report
@@ -242,6 +274,29 @@ export fn Scheduler.favored(self, target: TargetId) -> List<Favored> fails Refus
     input = member.input
     Favored { input: input.id, branches: input.branches.keys(), run_time: input.run_time }
   })
+}
+
+export fn Scheduler.progress(self) -> Progress {
+  claim result.available == @budget.available and result.spent == @budget.spent
+  claim result.held == @budget.open.values().sum(grant => grant.trials)
+
+  held = @budget.total - @budget.available - @budget.spent
+  Progress { round: @round, available: @budget.available, held, spent: @budget.spent }
+}
+
+export fn Scheduler.target_progress(self, target: TargetId) -> TargetProgress fails Refusal {
+  found = @targets[@position(target)]
+  TargetProgress {
+    is_active: found.is_active(),
+    branches_seen: found.corpus.branch_count(),
+    favored_inputs: found.corpus.cover.members.size,
+    trials_since_discovery: found.since_discovery.spent,
+  }
+}
+
+// Lists the grants that haven't been settled, oldest first, so that a dead worker's can be found.
+export fn Scheduler.open_grants(self) -> List<Grant> {
+  @budget.open.values().sorted_by(grant => Int(grant.id))
 }
 
 // A round that can't pay every minimum share never begins. The last one runs on instead, and what's

@@ -42,6 +42,8 @@ test "a target that was never added is refused" {
   stranger = TargetId(each(-1, 1))
   expect scheduler.report(stranger, [1], 1ms) fails :unknown_target(_)
   expect scheduler.favored(stranger) fails :unknown_target(_)
+  expect scheduler.set_paused(stranger, true) fails :unknown_target(_)
+  expect scheduler.target_progress(stranger) fails :unknown_target(_)
 }
 
 test "there's no work until a target has an input that reaches something" {
@@ -154,4 +156,41 @@ test "a grant can be settled after its input has been dropped" {
   expect kept.dropped == [grant.input]
   scheduler.settle(grant.id, 4)
   expect scheduler.budget.available == 96 and scheduler.take_work().input == kept.input
+}
+
+test "a paused target gets nothing, and its minimum again as soon as it's resumed" {
+  var scheduler = engagement(1000, bonus_per_round: 10)
+  _ = scheduler.add_seeded(2)
+  paused = scheduler.add_seeded(3)
+  scheduler.set_paused(paused, true)
+  expect scheduler.run(3) == [(0, 2), (0, 10), (0, 2)]
+  scheduler.set_paused(paused, false)
+  expect scheduler.run(1) == [(1, 3)] and scheduler.progress().round == 2
+}
+
+test "pausing and resuming doesn't earn a second minimum in one round" {
+  var scheduler = engagement(1000, bonus_per_round: 10)
+  _ = scheduler.add_seeded(2)
+  flapping = scheduler.add_seeded(3)
+  _ = scheduler.run(2)
+  scheduler.set_paused(flapping, true)
+  scheduler.set_paused(flapping, false)
+  expect scheduler.run(1) == [(0, 10)]
+}
+
+test "progress shows where the trials are, and which grants are still open" {
+  var scheduler = engagement(100)
+  vault = scheduler.add_seeded(50)
+  first = scheduler.take_work()
+  second = scheduler.take_work()
+  third = scheduler.take_work()
+  scheduler.settle(first.id, 4)
+  expect scheduler.open_grants() == [second, third]
+  expect scheduler.progress() == Progress { round: 1, available: 76, held: 20, spent: 4 }
+  expect scheduler.target_progress(vault) == TargetProgress {
+    is_active: true,
+    branches_seen: 1,
+    favored_inputs: 1,
+    trials_since_discovery: 4,
+  }
 }

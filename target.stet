@@ -14,9 +14,10 @@ pub data Target {
 
   // The larger this is, the more stalled the target is.
   since_discovery: Usage = Usage {},
+  is_paused: Bool = false,
 }
 
-pub fn Target.is_active(self) -> Bool { not @corpus.cover.members.is_empty() }
+pub fn Target.is_active(self) -> Bool { not @is_paused and not @corpus.cover.members.is_empty() }
 
 pub fn Target.is_owed(self) -> Bool { @is_active() and @owed > 0 }
 
