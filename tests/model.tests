@@ -1,0 +1,241 @@
+// Runs the scheduler beside a slow, plain model that keeps a full history and caches nothing.
+import random
+import ../budget { Grant, GrantId }
+import ../corpus { Kept, Verdict }
+import ../cover { InputId }
+import ../fuzzsched { Next, Progress, Scheduler, Settings }
+import ../target { TargetId }
+
+data Saved { id: Int, branches: List<u64>, micros: Int, spent: Int = 0 }
+
+data ModelTarget {
+  minimum: Int,
+  is_paused: Bool = false,
+  reports: List<List<u64>> = [],
+  favored: List<Saved> = [],
+  spent_since_discovery: Int = 0,
+}
+
+data Given { grant: Grant, round: Int, is_bonus: Bool, used: Int? = none }
+
+data Model {
+  settings: Settings,
+  targets: List<ModelTarget> = [],
+  history: List<Given> = [],
+  round: Int = 1,
+}
+
+fn is_spare(input: Saved, all: [Saved]) -> Bool {
+  input.branches.all(
+    branch => all.any(other => other.id != input.id and other.branches.has(branch))
+  )
+}
+
+fn ModelTarget.hits(self, branch: u64) -> Int { @reports.count(report => report.has(branch)) }
+
+fn ModelTarget.report(edit self, branches: [u64], micros: Int) -> Verdict {
+  new_branches = Set.of(branches).count(branch => @hits(branch) == 0)
+  @reports.push(copy branches)
+  var input = Saved { id: @reports.size, branches: copy branches, micros }
+  var all = @favored + [input]
+  replaces_slower = @favored.any(other => other.micros > micros and is_spare(other, all))
+  if new_branches == 0 and not replaces_slower { return :redundant }
+
+  var dropped = List<InputId>()
+  for other in @favored.sorted_by(each => (-each.micros, -each.id)) {
+    if not is_spare(other, all) { continue }
+    all.retain(each => each.id != other.id)
+    dropped.push(InputId(other.id))
+    if new_branches == 0 { input.spent = max(input.spent, other.spent) }
+  }
+
+  @favored = all.filter(each => each.id != input.id) + [input]
+  if new_branches > 0 { @spent_since_discovery = 0 }
+  :kept(Kept { input: InputId(input.id), new_branches, dropped })
+}
+
+fn Model.trials_where(self, matches: fn(Given) -> Bool) -> Int {
+  @history.sum(given => if matches(given) { given.grant.trials } else { 0 })
+}
+
+fn Model.progress(self) -> Progress {
+  held = @trials_where(given => given.used is none)
+  spent = @history.sum(given => given.used else 0)
+  Progress { round: @round, available: @settings.budget - held - spent, held, spent }
+}
+
+fn Model.granted_this_round(self, at: Int) -> Int {
+  @trials_where(given => given.round == @round and Int(given.grant.target) == at)
+}
+
+fn Model.owed(self, at: Int) -> Int { @targets[at].minimum - @granted_this_round(at) }
+
+fn Model.bonus_left(self) -> Int {
+  @settings.bonus_per_round - @trials_where(given => given.round == @round and given.is_bonus)
+}
+
+fn Model.stall(self, at: Int) -> Int {
+  held = @trials_where(given => given.used is none and Int(given.grant.target) == at)
+  @targets[at].spent_since_discovery + held
+}
+
+fn Model.cost(self, at: Int, input: Saved) -> Int {
+  held = @trials_where(
+    given => given.used is none
+      and Int(given.grant.target) == at
+      and Int(given.grant.input) == input.id
+  )
+  rarest = input.branches.map(branch => @targets[at].hits(branch)).sorted()[0]
+  (input.spent + held + 1) * max(input.micros, 1) * rarest
+}
+
+fn Model.next(edit self) -> Next {
+  now = @progress()
+  if now.available == 0 {
+    return if now.held == 0 { :finished } else { :wait }
+  }
+
+  active = List
+    .filled_by(@targets.size, at => at)
+    .filter(at => not @targets[at].is_paused and @targets[at].favored.size > 0)
+  if active.is_empty() { return :no_active_target }
+
+  is_round_done = @bonus_left() <= 0 and active.all(at => @owed(at) <= 0)
+  if is_round_done and active.sum(at => @targets[at].minimum) <= now.available { @round += 1 }
+
+  short = active.filter(at => @owed(at) > 0)
+  is_bonus = short.is_empty()
+  line = if is_bonus {
+    active.sorted_by(at => @stall(at))
+  } else {
+    short.sorted_by(at => @granted_this_round(at))
+  }
+
+  first = line[0]
+  input = @targets[first].favored.sorted_by(each => (@cost(first, each), each.id))[0]
+
+  fit_in_time = max(@settings.grant_time.micros() / max(input.micros, 1), 1)
+  var limits: List<Int> = [now.available, @settings.max_grant, fit_in_time]
+  if not is_bonus { limits.push(@owed(first)) }
+  if is_bonus and @bonus_left() > 0 { limits.push(@bonus_left()) }
+
+  grant = Grant {
+    id: GrantId(@history.size + 1),
+    target: TargetId(first),
+    input: InputId(input.id),
+    trials: limits.sorted()[0],
+  }
+
+  @history.push(Given { grant, round: @round, is_bonus })
+  :work(grant)
+}
+
+fn Model.settle(edit self, grant: Grant, used: Int) {
+  @history[Int(grant.id) - 1].used = used
+  edit served = @targets[Int(grant.target)]
+  served.spent_since_discovery += used
+  for edit input in served.favored {
+    if input.id == Int(grant.input) { input.spent += used }
+  }
+}
+
+fn Model.open_grants(self) -> List<Grant> {
+  @history.filter(given => given.used is none).map(given => given.grant)
+}
+
+// With so few values, steps often meet the same targets, branches and ties.
+type Few = Int where 0 <= it <= 7
+
+// A step's numbers pick among the targets or the open grants that there are at the time.
+type Step =
+  | add_target(Few)
+  | set_paused(Few, Bool)
+  | report(Few, List<Few>, Few)
+  | next
+  | settle(Few, Few)
+
+fn take_step(edit scheduler: Scheduler, edit model: Model, step: Step, first_branch: Int = 0) {
+  match step {
+    :add_target(minimum) => {
+      expect scheduler.add_target(minimum) == TargetId(model.targets.size)
+      model.targets.push(ModelTarget { minimum })
+    }
+    :set_paused(pick, is_paused) => {
+      at = pick % model.targets.size
+      scheduler.set_paused(TargetId(at), is_paused)
+      model.targets[at].is_paused = is_paused
+    }
+    :report(pick, few, micros) => {
+      at = pick % model.targets.size
+      branches = few.map(branch => u64(first_branch + branch))
+      expected = model.targets[at].report(branches, micros)
+      expect scheduler.report(TargetId(at), branches, micros * 1us) == expected
+    }
+    :next => {
+      expected = model.next()
+      expect scheduler.next() == expected
+    }
+    :settle(pick, used) => {
+      open = model.open_grants()
+      if open.is_empty() { return }
+      grant = open[pick % open.size]
+      if used > grant.trials {
+        expect scheduler.settle(grant.id, used) fails :overrun(_)
+      } else {
+        scheduler.settle(grant.id, used)
+        model.settle(grant, used)
+        expect scheduler.settle(grant.id, used) fails :not_open(_)
+      }
+    }
+  }
+
+  expect scheduler.progress() == model.progress()
+  expect scheduler.open_grants() == model.open_grants()
+}
+
+fn start(budget: Int, bonus_per_round: Few) -> (Scheduler, Model) {
+  settings = Settings { budget, bonus_per_round, max_grant: 4, grant_time: 12us }
+  var scheduler = Scheduler.new(settings), model = Model { settings }
+  take_step(edit scheduler, edit model, :add_target(3))
+  (scheduler, model)
+}
+
+fn expect_same_inputs(scheduler: Scheduler, model: Model) {
+  for at, expected in model.targets {
+    favored = scheduler.favored(TargetId(at))
+    expect Map.of(favored, each => (Int(each.input), Set.of(each.branches)))
+      == Map.of(expected.favored, each => (each.id, Set.of(each.branches)))
+
+    seen = Set.of(expected.reports.flat_map(report => copy report))
+    expect Set.of(favored.flat_map(each => copy each.branches)) == seen
+    expect scheduler.target_progress(TargetId(at)).branches_seen == seen.size
+  }
+}
+
+test "any calls get the model's answers" (budget: u8, bonus: Few, steps: List<Step>) {
+  var (scheduler, model) = start(budget, bonus)
+  for step in steps { take_step(edit scheduler, edit model, step) }
+  expect_same_inputs(scheduler, model)
+}
+
+// Generated lists are short, and seldom get through many rounds or to the end of the budget.
+test "a whole engagement gets the model's answers" {
+  var rng = random.new(each(0..20))
+  var (scheduler, model) = start(150 + rng.below(100), rng.below(8))
+  for count in 0..5000 {
+    if model.progress().spent == model.settings.budget { break }
+    step: Step = match rng.below(100) {
+      0 => :add_target(rng.below(8))
+      1..=4 => :set_paused(rng.below(8), rng.below(4) == 0)
+      5..=29 => :report(rng.below(8), List.filled_by(rng.below(5), _ => rng.below(8)), rng.below(8))
+      30..=54 => :next
+      else => :settle(rng.below(8), rng.below(5))
+    }
+
+    // The branches drift, so that discoveries keep coming.
+    take_step(edit scheduler, edit model, step, first_branch: count / 50)
+  }
+
+  expect_same_inputs(scheduler, model)
+  expect model.round > 1 and scheduler.next() == :finished
+}
