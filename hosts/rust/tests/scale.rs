@@ -1,0 +1,70 @@
+//! Runs the library at sizes well beyond a usual audit's. Add `-- --nocapture` to see the times.
+use harness::Random;
+use std::collections::HashSet;
+use std::time::Instant;
+use stet_fuzzsched::stet::Micros;
+use stet_fuzzsched::{Next, Scheduler, Settings};
+
+fn timed(what: &str, calls: u32, mut call: impl FnMut()) {
+    let start = Instant::now();
+    (0..calls).for_each(|_| call());
+    println!("{what}: {:.1?} each", start.elapsed() / calls);
+}
+
+fn grant_and_settle(scheduler: &mut Scheduler) {
+    let Next::Work(grant) = scheduler.next().unwrap() else { panic!("the budget is endless") };
+    scheduler.settle(grant.id, grant.trials).unwrap();
+}
+
+/// A path of 1,000 branches: a common start, and then ten stretches of code out of 6,500.
+fn path(random: &mut Random) -> Vec<u64> {
+    let mut branches: Vec<u64> = (0..900).collect();
+    for _ in 0..10 {
+        let stretch = 900 + random.below(6_500) * 10;
+        branches.extend(stretch..stretch + 10);
+    }
+    branches
+}
+
+#[test]
+fn one_target_with_65_000_branches() {
+    let mut scheduler = Scheduler::new(&Settings::with_defaults(i64::MAX, 10_000)).unwrap();
+    let target = scheduler.add_target(100).unwrap();
+    let mut random = Random(1);
+    let paths: Vec<_> = (0..20_000).map(|_| path(&mut random)).collect();
+
+    let mut unreported = paths.iter();
+    timed("a report, while there's much to find", 20_000, || {
+        let run_time = Micros(100 + random.below(900) as i64);
+        scheduler.report(target, unreported.next().unwrap(), run_time).unwrap();
+    });
+
+    let mut report_again = |scheduler: &mut Scheduler| {
+        let run_time = Micros(100 + random.below(900) as i64);
+        scheduler.report(target, &paths[random.below(20_000) as usize], run_time).unwrap();
+    };
+    timed("a report, with nothing left to find", 50_000, || report_again(&mut scheduler));
+    timed("a grant", 10_000, || grant_and_settle(&mut scheduler));
+    timed("a grant and 100 reports", 500, || {
+        grant_and_settle(&mut scheduler);
+        (0..100).for_each(|_| report_again(&mut scheduler));
+    });
+
+    let favored = scheduler.favored(target).unwrap();
+    let covered: HashSet<_> = favored.iter().flat_map(|each| &each.branches).collect();
+    assert_eq!(covered, paths.iter().flatten().collect());
+    println!("{} favored inputs reach {} branches", favored.len(), covered.len());
+    assert!(favored.len() < 2_000);
+}
+
+#[test]
+fn a_thousand_targets() {
+    let mut scheduler = Scheduler::new(&Settings::with_defaults(i64::MAX, 100_000)).unwrap();
+    for _ in 0..1_000 {
+        let target = scheduler.add_target(100).unwrap();
+        scheduler.report(target, &[0], Micros(100)).unwrap();
+    }
+
+    timed("a grant among 1,000 targets", 110_000, || grant_and_settle(&mut scheduler));
+    assert_eq!(scheduler.progress().unwrap().round, 100);
+}
