@@ -45,11 +45,23 @@ pub fn Corpus.new() -> Corpus {
 
 pub fn Corpus.branch_count(self) -> Size { @seen.size }
 
+// Each favored input was favored before, or else is the one that the verdict kept.
+pub spec fn Corpus.follows(self, earlier: Corpus, branches: [Branch], verdict: Verdict) -> Bool {
+  every member in @cover.members {
+    cover.holds(earlier.cover.members, member.input)
+      or (verdict is :kept(kept)
+        and member.input.id == kept.input
+        and every branch: Branch { member.input.branches.has(branch) == branches.has(branch) })
+  }
+}
+
 // Records one run of an input. It's kept if it reaches a new branch, or can replace a slower input.
 pub fn Corpus.report(edit self, branches: [Branch], run_time: RunTime) -> Verdict {
   claim every branch: Branch {
     @cover.reaches(branch) == ((old self).cover.reaches(branch) or branches.has(branch))
   }
+
+  claim @follows(old self, branches, result)
 
   @reports += 1
   number = @reports

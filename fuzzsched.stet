@@ -2,7 +2,9 @@
 import ./budget { Budget, Grant, GrantId, SettleError }
 import ./corpus { Corpus, Verdict }
 import ./cover { Branch, InputId, RunTime }
-import ./target { Target, TargetId, can_pay_minimums, next_in_line, renew_shares, total_owed }
+import ./target {
+  Target, TargetId, can_pay_minimums, next_in_line, renew_shares, total_minimum, total_owed,
+}
 import ./usage { Trials }
 
 pub type GrantSize = Int where it >= 1
@@ -77,6 +79,7 @@ pub type Scheduler {
   // **Minimum share.** Only `next` can end a round, or lower what a target is owed.
   claim every method except [next] {
     @round == old @round
+      and @bonus_left == old @bonus_left
       and every at, was in old @targets { at < @targets.size and @targets[at].owed == was.owed }
   }
   claim every method {
@@ -98,6 +101,11 @@ pub type Scheduler {
           @targets[at].corpus.cover.reaches(branch)
         }
       }
+    }
+  }
+  claim every method except [report] {
+    every at, was in old @targets {
+      at < @targets.size and identical(@targets[at].corpus.cover, was.corpus.cover)
     }
   }
 
@@ -146,6 +154,18 @@ export fn Scheduler.report(
   // **Covering.** Each branch that's reported is reached by a favored input.
   claim if succeeds {
     every branch in branches { @targets[Int(target)].corpus.cover.reaches(branch) }
+  }
+
+  // An input only becomes favored when the harness is told to save it, and is credited with just
+  // the branches that were reported for it.
+  claim if succeeds {
+    every at, was in old @targets {
+      if at == Int(target) {
+        @targets[at].corpus.follows(was.corpus, branches, result)
+      } else {
+        identical(@targets[at], was)
+      }
+    }
   }
 
   at = @position(target)
@@ -199,6 +219,23 @@ export fn Scheduler.next(edit self) -> Next {
     }
   }
 
+  // The next round begins as soon as this one is done, if the budget can pay for it.
+  claim if result is :work(_) {
+    (@round != old @round)
+      == (old @bonus_left == 0
+        and total_minimum(was) <= old @budget.available
+        and every each in was { not each.is_active() or each.owed == 0 })
+  }
+
+  // Nobody gets more than a minimum while anyone is owed, and the bonus can't drag a round out.
+  claim if result is :work(grant) and @round == old @round and was[Int(grant.target)].owed == 0 {
+    every each in was { not each.is_active() or each.owed == 0 }
+      and (old @bonus_left == 0 or @bonus_left == old @bonus_left - grant.trials)
+  }
+
+  claim @bonus_left
+    <= if @round != old @round { @settings.bonus_per_round } else { old @bonus_left }
+
   // Trials that a target is owed are never given away, and a new round can always pay what it owes.
   claim if @round != old @round or total_owed(was) <= old @budget.available {
     total_owed(@targets) <= @budget.available
@@ -241,8 +278,8 @@ export fn Scheduler.next(edit self) -> Next {
   :work(@budget.grant(TargetId(at), input, trials))
 }
 
-// Closes a grant, of which `used` trials were run, and returns the rest to the budget. Report what
-// the trials found first. Every grant has to be settled, even if its worker has died.
+// Closes a grant, of which `used` trials were run, and returns the rest to the budget. Every
+// grant has to be settled, even if its worker has died.
 export fn Scheduler.settle(edit self, grant: GrantId, used: Trials) fails SettleError {
   // **Refunds.** Exactly the unused trials come back, and the grant can't be settled again.
   claim match (old @budget).open.get(grant) {
