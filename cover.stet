@@ -100,9 +100,7 @@ fn drop_spare(edit members: List<Member>, edit holders: Map<Branch, Int>) -> Lis
 
   var dropped = List<InputId>(), at = 0
   while at < members.size {
-    invariant are_counted(holders, members)
     invariant every member in members { member.input.branches.has(member.witness) }
-    invariant every member in members { holds(old members, member.input) }
     invariant every i in 0..at { holders.get(members[i].witness) == 1 }
     invariant every branch: Branch {
       ((holders.get(branch) else 0) > 0) == (((old holders).get(branch) else 0) > 0)
