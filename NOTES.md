@@ -18,3 +18,23 @@
 5. Every active target gets its minimum share in each round, however long it has been stalled.
 6. Effort goes where it's likely to pay: to inputs that reach rare branches, and, beyond the
    minimums, never to a target that's more stalled than another active one.
+
+## Other rules
+- A target is active once it has a favored input, unless it's paused. An input that reaches no
+  branch is never kept.
+- A target that becomes active during a round gets its minimum share in that round, and only once.
+- Trials that are too few for another round's minimums lengthen the last round, as more bonus.
+- Targets that are owed trials take turns: the one that has had the fewest in this round goes first.
+- Ties go to the older target, or the older input.
+- Branches and input ids belong to one target. The same number in two targets means two things.
+- The favored set has nothing to spare, but may not be the smallest possible. A slow input that
+  reaches a new branch replaces a fast one whose branches it all reaches. A dropped input only comes
+  back if it's reported again.
+- A branch counts once in a report, however often it's listed. Redundant reports count toward rarity.
+- Only a new branch is a discovery, even a seed's. An input that's kept for being faster doesn't end
+  a stall, and takes over the most trials spent on any input that it replaces.
+- Trials that workers hold count toward a stall. A grant that's open at a discovery counts all its
+  used trials as coming after it.
+- Reports cost no trials, and are accepted from paused targets and after the budget is spent.
+- A run time under a microsecond counts as one microsecond when trials are shared out.
+- Grants never expire. One that's settled for more than it gave is refused, and stays open.

@@ -147,3 +147,8 @@ impl Random {
         (mixed ^ (mixed >> 31)) % limit
     }
 }
+
+/// Has `cargo test` run the README's example.
+#[cfg(doctest)]
+#[doc = include_str!("../../../README.md")]
+struct Readme;
