@@ -36,7 +36,7 @@ pub type Budget {
   // **Budget.** No trial appears or vanishes.
   claim @available + @open.values().sum(grant => grant.trials) + @spent == @total
   claim every id, grant in @open { grant.id == id and Int(id) <= @grants_given }
-  claim every method { @total == old @total }
+  claim every method { @total == old @total and @grants_given >= old @grants_given }
 
 pub fn Budget.new(total: Trials) -> Budget {
   claim result.total == total and result.available == total
@@ -52,6 +52,9 @@ pub fn Budget.grant(edit self, target: TargetId, input: InputId, trials: Trials)
   claim every other: GrantId {
     other == result.id or @open.get(other) == (old @open).get(other)
   }
+
+  // An id is never used again, so a stale one can't settle a later grant.
+  claim Int(result.id) > old @grants_given
 
   @grants_given += 1
   grant = Grant { id: GrantId(@grants_given), target, input, trials }

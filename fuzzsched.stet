@@ -214,7 +214,7 @@ export fn Scheduler.next(edit self) -> Next {
 
   claim if result is :work(grant) {
     every at, each in was {
-      due = if @round != old @round { each.minimum_share } else { each.owed }
+      due = each.due(@round != old @round)
       @targets[at].owed == max(due - if at == Int(grant.target) { grant.trials } else { 0 }, 0)
     }
   }
@@ -227,10 +227,9 @@ export fn Scheduler.next(edit self) -> Next {
         and every each in was { not each.is_active() or each.owed == 0 })
   }
 
-  // Nobody gets more than a minimum while anyone is owed, and the bonus can't drag a round out.
+  // The bonus can't drag a round out.
   claim if result is :work(grant) and @round == old @round and was[Int(grant.target)].owed == 0 {
-    every each in was { not each.is_active() or each.owed == 0 }
-      and (old @bonus_left == 0 or @bonus_left == old @bonus_left - grant.trials)
+    old @bonus_left == 0 or @bonus_left == old @bonus_left - grant.trials
   }
 
   claim @bonus_left
@@ -241,13 +240,13 @@ export fn Scheduler.next(edit self) -> Next {
     total_owed(@targets) <= @budget.available
   }
 
-  // **Stalls.** A target only gets more than its minimum if no active one is less stalled.
+  // **Stalls.** A target only gets more than its minimum if no active one is owed, or less stalled.
   claim if result is :work(grant) {
     served = was[Int(grant.target)]
-    grant.trials <= (if @round != old @round { served.minimum_share } else { served.owed })
-      or every other in was {
-        not other.is_active() or served.stalled_for() <= other.stalled_for()
-      }
+    grant.trials <= served.due(@round != old @round) or every other in was {
+      not other.is_active()
+        or (other.due(@round != old @round) == 0 and served.stalled_for() <= other.stalled_for())
+    }
   }
 
   if @budget.available == 0 {

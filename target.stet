@@ -21,6 +21,10 @@ pub fn Target.is_active(self) -> Bool { not @is_paused and not @corpus.cover.mem
 
 pub fn Target.is_owed(self) -> Bool { @is_active() and @owed > 0 }
 
+pub spec fn Target.due(self, is_new_round: Bool) -> Int {
+  if is_new_round { @minimum_share } else { @owed }
+}
+
 pub spec fn Target.stalled_for(self) -> Int { @since_discovery.spent + @since_discovery.held }
 
 pub spec fn total_owed(targets: [Target]) -> Int {
