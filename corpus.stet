@@ -37,6 +37,13 @@ pub type Corpus {
   // **Covering.** The favored inputs reach every branch that has been seen.
   claim every branch: Branch { @seen.has(branch) == @cover.reaches(branch) }
 
+  // An input's id is the number of its report, so the next one hasn't been used.
+  claim every id: InputId {
+    if @cover.favors(id) { Int(id) <= @reports }
+  }
+
+pub spec fn Corpus.has_issued(self, id: InputId) -> Bool { Int(id) <= @reports }
+
 pub fn Corpus.new() -> Corpus {
   claim result.cover.members.is_empty()
 
@@ -55,6 +62,19 @@ pub spec fn Corpus.follows(self, earlier: Corpus, branches: [Branch], verdict: V
   }
 }
 
+// The verdict says exactly what the harness has to save and delete, under an id that's new.
+pub spec fn Corpus.is_told_by(self, earlier: Corpus, verdict: Verdict) -> Bool {
+  match verdict {
+    :redundant => identical(@cover, earlier.cover)
+    :kept(kept) => not earlier.has_issued(kept.input)
+      and @has_issued(kept.input)
+      and every id: InputId {
+        Int(@cover.favors(id)) + kept.dropped.count_of(id)
+          == Int(earlier.cover.favors(id) or id == kept.input)
+      }
+  }
+}
+
 // Records one run of an input. It's kept if it reaches a new branch, or can replace a slower input.
 pub fn Corpus.report(edit self, branches: [Branch], run_time: RunTime) -> Verdict {
   claim every branch: Branch {
@@ -62,6 +82,10 @@ pub fn Corpus.report(edit self, branches: [Branch], run_time: RunTime) -> Verdic
   }
 
   claim @follows(old self, branches, result)
+  claim @is_told_by(old self, result)
+  claim every id: InputId {
+    if (old self).has_issued(id) { @has_issued(id) }
+  }
 
   @reports += 1
   number = @reports

@@ -27,6 +27,9 @@ pub type Cover {
 }
   claim are_counted(@holders, @members)
 
+  // **Ids.** No two members have the same id.
+  claim every id: InputId { id_count(@members, id) <= 1 }
+
   // **Small.** Each member reaches a branch that no other one does.
   claim every member in @members {
     member.input.branches.has(member.witness) and holder_count(@members, member.witness) == 1
@@ -34,6 +37,10 @@ pub type Cover {
 
 pub spec fn holder_count(members: [Member], branch: Branch) -> Int {
   members.count(member => member.input.branches.has(branch))
+}
+
+pub spec fn id_count(members: [Member], id: InputId) -> Int {
+  members.count(member => member.input.id == id)
 }
 
 pub spec fn holds(members: [Member], input: Input) -> Bool {
@@ -47,6 +54,8 @@ spec fn are_counted(holders: Map<Branch, Int>, members: [Member]) -> Bool {
 }
 
 pub spec fn Cover.reaches(self, branch: Branch) -> Bool { holder_count(@members, branch) > 0 }
+
+pub spec fn Cover.favors(self, id: InputId) -> Bool { id_count(@members, id) > 0 }
 
 pub fn Cover.new() -> Cover {
   claim result.members.is_empty()
@@ -67,6 +76,8 @@ pub fn Cover.can_speed_up(self, run_time: RunTime, reaches: fn(Branch) -> Bool) 
 
 // Adds an input, and then drops the members that are no longer needed, and returns their ids.
 pub fn Cover.add(edit self, take input: Input) -> List<InputId> {
+  proved require not @favors(input.id)
+
   // **Covering.** No branch is lost, and none is made up.
   claim every branch: Branch {
     @reaches(branch) == ((old self).reaches(branch) or input.branches.has(branch))
@@ -75,6 +86,12 @@ pub fn Cover.add(edit self, take input: Input) -> List<InputId> {
   // No input is credited with another's branches.
   claim every member in @members {
     identical(member.input, input) or holds((old self).members, member.input)
+  }
+
+  // Each input ends up as a member, or else is listed once as dropped.
+  claim every id: InputId {
+    id_count(@members, id) + result.count_of(id)
+      == id_count((old self).members, id) + Int(id == input.id)
   }
 
   if input.branches.is_empty() { return [input.id] }
@@ -97,6 +114,9 @@ fn drop_spare(edit members: List<Member>, edit holders: Map<Branch, Int>) -> Lis
   }
 
   claim every member in members { holds(old members, member.input) }
+  claim every id: InputId {
+    id_count(members, id) + result.count_of(id) == id_count(old members, id)
+  }
 
   var dropped = List<InputId>(), at = 0
   while at < members.size {

@@ -109,6 +109,15 @@ pub type Scheduler {
     }
   }
 
+  // **Ids.** An id that has been used stays used, even once its input is dropped.
+  claim every method {
+    every at, was in old @targets {
+      at < @targets.size and every id: InputId {
+        if was.corpus.has_issued(id) { @targets[at].corpus.has_issued(id) }
+      }
+    }
+  }
+
 export fn Scheduler.new(settings: Settings) -> Scheduler {
   claim result.settings == settings and result.budget.available == settings.budget
 
@@ -166,6 +175,11 @@ export fn Scheduler.report(
         identical(@targets[at], was)
       }
     }
+  }
+
+  // **Ids.** The harness is told exactly which input to save, and which to delete.
+  claim if succeeds {
+    @targets[Int(target)].corpus.is_told_by((old @targets)[Int(target)].corpus, result)
   }
 
   at = @position(target)
@@ -303,6 +317,18 @@ export fn Scheduler.favored(self, target: TargetId) -> List<Favored> fails Refus
     every branch: Branch {
       @targets[Int(target)].corpus.cover.reaches(branch)
         == result.any(each => each.branches.has(branch))
+    }
+  }
+
+  // Each favored input is listed once, under its own id, with its own branches and run time.
+  claim if succeeds {
+    members = @targets[Int(target)].corpus.cover.members
+    result.size == members.size and every at, member in members {
+      result[at].input == member.input.id
+        and result[at].run_time == member.input.run_time
+        and every branch: Branch {
+          result[at].branches.count_of(branch) == Int(member.input.branches.has(branch))
+        }
     }
   }
 

@@ -33,6 +33,10 @@ fn is_spare(input: Saved, all: [Saved]) -> Bool {
 
 fn ModelTarget.hits(self, branch: u64) -> Int { @reports.count(report => report.has(branch)) }
 
+fn ModelTarget.slowest_first(self) -> List<Saved> {
+  @favored.sorted_by(each => (-each.micros, -each.id))
+}
+
 fn ModelTarget.report(edit self, branches: [u64], micros: Int) -> Verdict {
   new_branches = Set.of(branches).count(branch => @hits(branch) == 0)
   @reports.push(copy branches)
@@ -42,7 +46,7 @@ fn ModelTarget.report(edit self, branches: [u64], micros: Int) -> Verdict {
   if new_branches == 0 and not replaces_slower { return :redundant }
 
   var dropped = List<InputId>()
-  for other in @favored.sorted_by(each => (-each.micros, -each.id)) {
+  for other in @slowest_first() {
     if not is_spare(other, all) { continue }
     all.retain(each => each.id != other.id)
     dropped.push(InputId(other.id))
@@ -203,8 +207,8 @@ fn start(budget: Int, bonus_per_round: Few) -> (Scheduler, Model) {
 fn expect_same_inputs(scheduler: Scheduler, model: Model) {
   for at, expected in model.targets {
     favored = scheduler.favored(TargetId(at))
-    expect Map.of(favored, each => (Int(each.input), Set.of(each.branches)))
-      == Map.of(expected.favored, each => (each.id, Set.of(each.branches)))
+    expect favored.map(each => (Int(each.input), Set.of(each.branches), each.run_time.micros()))
+      == expected.slowest_first().map(each => (each.id, Set.of(each.branches), each.micros))
 
     seen = Set.of(expected.reports.flat_map(report => copy report))
     expect Set.of(favored.flat_map(each => copy each.branches)) == seen
