@@ -3,6 +3,8 @@
 import ./cover { Branch, Cover, Input, InputId, RunTime }
 import ./usage { Trials, Usage }
 
+type Count = Int where it >= 0
+
 // What became of an input that was reported.
 pub type Verdict =
   // It's now favored, so the harness has to save it under its id.
@@ -32,7 +34,7 @@ pub type Corpus {
   pub readonly cover: Cover,
   seen: Map<Branch, Sightings> = Map(),
   standings: Map<InputId, Standing> = Map(),
-  reports: Int = 0,
+  reports: Count = 0,
 }
   // **Covering.** The favored inputs reach every branch that has been seen.
   claim every branch: Branch { @seen.has(branch) == @cover.reaches(branch) }
@@ -41,6 +43,7 @@ pub type Corpus {
   claim every id: InputId {
     if @cover.favors(id) { Int(id) <= @reports }
   }
+  claim every _, sightings in @seen { sightings.last_report <= @reports }
 
 pub spec fn Corpus.has_issued(self, id: InputId) -> Bool { Int(id) <= @reports }
 
@@ -68,11 +71,21 @@ pub spec fn Corpus.is_told_by(self, earlier: Corpus, verdict: Verdict) -> Bool {
     :redundant => identical(@cover, earlier.cover)
     :kept(kept) => not earlier.has_issued(kept.input)
       and @has_issued(kept.input)
+      and @cover.favors(kept.input)
       and every id: InputId {
         Int(@cover.favors(id)) + kept.dropped.count_of(id)
           == Int(earlier.cover.favors(id) or id == kept.input)
       }
   }
+}
+
+// An input is worth keeping if it reaches a new branch, or can replace a slower input.
+pub spec fn Corpus.would_keep(self, branches: [Branch], run_time: RunTime) -> Bool {
+  @lacks_any(branches) or @cover.has_slower(run_time, branches)
+}
+
+pub spec fn Corpus.lacks_any(self, branches: [Branch]) -> Bool {
+  any branch in branches { not @cover.reaches(branch) }
 }
 
 // Records one run of an input. It's kept if it reaches a new branch, or can replace a slower input.
@@ -83,6 +96,7 @@ pub fn Corpus.report(edit self, branches: [Branch], run_time: RunTime) -> Verdic
 
   claim @follows(old self, branches, result)
   claim @is_told_by(old self, result)
+  claim (result is :kept(_)) == (old self).would_keep(branches, run_time)
   claim every id: InputId {
     if (old self).has_issued(id) { @has_issued(id) }
   }
@@ -91,7 +105,7 @@ pub fn Corpus.report(edit self, branches: [Branch], run_time: RunTime) -> Verdic
   number = @reports
   new_branches = count_hits(edit @seen, branches, number)
   if new_branches == 0
-      and not @cover.can_speed_up(run_time, branch => @seen[branch].last_report == number) {
+      and not @cover.can_speed_up(run_time, branch => @seen.get(branch)?.last_report == number) {
     return :redundant
   }
 
@@ -166,13 +180,17 @@ fn forget(edit standings: Map<InputId, Standing>, inputs: [InputId]) -> Trials {
 
 // Counts one hit on each branch, however often it's listed, and returns how many were new.
 fn count_hits(edit seen: Map<Branch, Sightings>, branches: [Branch], report: Int) -> Size {
+  proved require every _, sightings in seen { sightings.last_report < report }
+  proved require report > 0
+  claim every branch, sightings in seen {
+    sightings.last_report <= report and (sightings.last_report == report) == branches.has(branch)
+  }
+
   claim every branch: Branch {
     seen.has(branch) == ((old seen).has(branch) or branches.has(branch))
   }
 
-  claim if result == 0 {
-    every branch in branches { (old seen).has(branch) }
-  }
+  claim (result == 0) == every branch in branches { (old seen).has(branch) }
 
   known = seen.size
   for branch in branches {

@@ -18,6 +18,14 @@ test "an input that reaches nothing new is only kept if it replaces a slower one
   expect corpus.report([2, 1], 4ms) == kept(5, 0, [1])
 }
 
+test "a faster input stays, even when its arrival also frees an input that's faster still" {
+  var corpus = Corpus.new()
+  _ = corpus.report([1], 9ms)
+  _ = corpus.report([2], 1ms)
+  expect corpus.report([1, 2], 5ms) == kept(3, 0, [1, 2])
+  expect corpus.cover.members.map(member => member.input.id) == [InputId(3)]
+}
+
 test "a branch that's listed twice is counted once" {
   var corpus = Corpus.new()
   expect corpus.report([7, 7, 0, 7], 1ms) == kept(1, 2)

@@ -26,6 +26,7 @@ pub type Cover {
   holders: Map<Branch, Int> = Map(),
 }
   claim are_counted(@holders, @members)
+  claim is_slowest_first(@members)
 
   // **Ids.** No two members have the same id.
   claim every id: InputId { id_count(@members, id) <= 1 }
@@ -53,9 +54,28 @@ spec fn are_counted(holders: Map<Branch, Int>, members: [Member]) -> Bool {
   }
 }
 
+spec fn is_slowest_first(members: [Member]) -> Bool {
+  every i in 0..members.size {
+    every j in i..members.size { members[i].input.run_time >= members[j].input.run_time }
+  }
+}
+
+spec fn is_spare(member: Member, holders: Map<Branch, Int>) -> Bool {
+  every branch in member.input.branches { holders.get(branch) != 1 }
+}
+
 pub spec fn Cover.reaches(self, branch: Branch) -> Bool { holder_count(@members, branch) > 0 }
 
 pub spec fn Cover.favors(self, id: InputId) -> Bool { id_count(@members, id) > 0 }
+
+// Says whether there's a slower member that would be spare beside an input with these branches.
+pub spec fn Cover.has_slower(self, run_time: RunTime, branches: [Branch]) -> Bool {
+  any member in @members {
+    member.input.run_time > run_time and every branch in member.input.branches {
+      branches.has(branch) or holder_count(@members, branch) > 1
+    }
+  }
+}
 
 pub fn Cover.new() -> Cover {
   claim result.members.is_empty()
@@ -65,6 +85,12 @@ pub fn Cover.new() -> Cover {
 
 // Says whether an input could take the place of a member that's slower than it is.
 pub fn Cover.can_speed_up(self, run_time: RunTime, reaches: fn(Branch) -> Bool) -> Bool {
+  claim every branches: List<Branch> {
+    if (every branch: Branch { reaches(branch) == branches.has(branch) }) {
+      result == @has_slower(run_time, branches)
+    }
+  }
+
   for member in @members {
     if member.input.run_time <= run_time { break }
     if not reaches(member.witness) { continue }
@@ -94,11 +120,70 @@ pub fn Cover.add(edit self, take input: Input) -> List<InputId> {
       == id_count((old self).members, id) + Int(id == input.id)
   }
 
+  // An input that reaches a new branch stays.
+  claim every branch in input.branches { (old self).reaches(branch) or @favors(input.id) }
+
+  // An input that can replace a slower member does so, and isn't dropped itself.
+  claim if (old self).has_slower(input.run_time, input.branches.keys()) {
+    @favors(input.id) and any member in (old self).members {
+      member.input.run_time > input.run_time and not @favors(member.input.id)
+    }
+  }
+
   if input.branches.is_empty() { return [input.id] }
+  spec before = @members
+  spec added = input
+  spec is_faster = @has_slower(input.run_time, input.branches.keys())
   count_in(edit @holders, input.branches)
   place = @members.partition_point(member => member.input.run_time > input.run_time)
   @members.insert(place, Member { witness: input.branches.key_at(0), input })
-  drop_spare(edit @members, edit @holders)
+
+  // A slower member is now spare, so the first to be dropped comes before the new input.
+  prove every i in 0..place { identical(@members[i], before[i]) }
+  prove if is_faster {
+    any i in 0..place { is_spare(@members[i], @holders) }
+  }
+
+  dropped = drop_spare(edit @members, edit @holders)
+  prove if is_faster {
+    any i in 0..place { dropped.has(before[i].input.id) }
+  }
+
+  // Only the new input can reach a new branch, or the witness of a member that was dropped.
+  prove every branch in added.branches {
+    holder_count(before, branch) > 0 or id_count(@members, added.id) > 0
+  } by {
+    newcomer_stays(before, @members, added, branch)
+  }
+
+  prove every member in before {
+    if dropped.has(member.input.id) {
+      id_count(@members, member.input.id) == 0 and id_count(@members, added.id) > 0
+    }
+  } by {
+    prove id_count(before, member.input.id) == 1
+    prove id_count(@members, member.input.id) == 0
+    prove holder_count(@members, member.witness) > 0
+    prove every other in before {
+      if other.input.branches.has(member.witness) { other.input.id == member.input.id }
+    }
+
+    newcomer_stays(before, @members, added, member.witness)
+  }
+
+  dropped
+}
+
+// If a branch is still reached, and none of the members that reached it is left, the new input is.
+proof fn newcomer_stays(before: [Member], after: [Member], added: Input, branch: Branch) {
+  require every member in after {
+    identical(member.input, added) or holds(before, member.input)
+  }
+
+  require holder_count(after, branch) > 0
+  claim id_count(after, added.id) > 0 or any member in before {
+    member.input.branches.has(branch) and id_count(after, member.input.id) > 0
+  }
 }
 
 fn drop_spare(edit members: List<Member>, edit holders: Map<Branch, Int>) -> List<InputId> {
@@ -118,10 +203,36 @@ fn drop_spare(edit members: List<Member>, edit holders: Map<Branch, Int>) -> Lis
     id_count(members, id) + result.count_of(id) == id_count(old members, id)
   }
 
+  claim if is_slowest_first(old members) { is_slowest_first(members) }
+
+  // The first member that's spare is dropped.
+  claim every at, member in old members {
+    if is_spare(member, old holders) {
+      any first in 0..=at { result.has((old members)[first].input.id) }
+    }
+  }
+
   var dropped = List<InputId>(), at = 0
   while at < members.size {
     invariant every member in members { member.input.branches.has(member.witness) }
     invariant every i in 0..at { holders.get(members[i].witness) == 1 }
+    invariant if is_slowest_first(old members) { is_slowest_first(members) }
+    invariant if dropped.is_empty() {
+      identical(holders, old holders)
+        and members.size == (old members).size
+        and every i, member in members { identical(member.input, (old members)[i].input) }
+    }
+
+    invariant every i, member in old members {
+      if is_spare(member, old holders) {
+        if dropped.is_empty() {
+          at <= i
+        } else {
+          any first in 0..=i { dropped[0] == (old members)[first].input.id }
+        }
+      }
+    }
+
     invariant every branch: Branch {
       ((holders.get(branch) else 0) > 0) == (((old holders).get(branch) else 0) > 0)
     }

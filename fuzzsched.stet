@@ -182,6 +182,10 @@ export fn Scheduler.report(
     @targets[Int(target)].corpus.is_told_by((old @targets)[Int(target)].corpus, result)
   }
 
+  claim if succeeds {
+    (result is :kept(_)) == (old @targets)[Int(target)].corpus.would_keep(branches, run_time)
+  }
+
   at = @position(target)
   verdict = @targets[at].corpus.report(branches, run_time)
   if verdict is :kept(kept) and kept.new_branches > 0 { @targets[at].since_discovery.spent = 0 }
