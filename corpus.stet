@@ -1,9 +1,8 @@
 // What's known about one target's inputs: which are favored, how often each branch is reached, and
 // so which input deserves the next trials.
+import ./cost { Cost }
 import ./cover { Branch, Cover, Input, InputId, RunTime }
-import ./usage { Trials, Usage }
-
-type Count = Int where it >= 0
+import ./usage { Count, Trials, Usage }
 
 // What became of an input that was reported.
 pub type Verdict =
@@ -24,11 +23,11 @@ pub data Kept {
 
 // `hits` counts the reports that reached a branch. Noting the last of them lets a report be read
 // without building a set of its branches, which matters since nearly all reports are redundant.
-type Sightings { hits: Int = 0, last_report: Int = 0 }
+type Sightings { hits: Count = 0, last_report: Int = 0 }
 
 // `rarest_hits` is how often the input's rarest branch had been reached when that was last looked
 // up. Hits only grow, so it's never too high.
-type Standing { usage: Usage, rarest_hits: Int = 1 }
+type Standing { usage: Usage, rarest_hits: Count = 1 }
 
 pub type Corpus {
   pub readonly cover: Cover,
@@ -128,7 +127,7 @@ pub fn Corpus.choose(edit self) -> (InputId, RunTime) {
   claim any member in @cover.members { member.input.id == result.0 }
   claim identical(@cover, old @cover)
 
-  var best = 0, lowest = (F64.infinity(), 0)
+  var best = 0, lowest = (Cost { high: i128.max_value(), low: 0 }, 0)
   for at, member in @cover.members {
     input = member.input
     edit standing = @standings[input.id]
@@ -154,15 +153,10 @@ pub fn Corpus.settle(edit self, input: InputId, granted: Trials, used: Trials) {
   if edit @standings.get(input) is some(standing) { standing.usage.settle(granted, used) }
 }
 
-// The time that an input will have had after one more trial, multiplied by how common its rarest
-// branch is. Serving the lowest first gives ten times the time to a branch that's ten times as
-// rare. It's a float since the product can pass 128 bits.
-fn Standing.cost(self, run_time: RunTime) -> F64 {
-  (F64(@usage.total()) + 1.0) * F64(cover.micros_per_trial(run_time)) * F64(@rarest_hits)
-}
+fn Standing.cost(self, run_time: RunTime) -> Cost { Cost(@usage.total(), run_time, @rarest_hits) }
 
-fn rarest_hits(seen: Map<Branch, Sightings>, branches: Set<Branch>) -> Int {
-  var fewest = Int.max_value()
+fn rarest_hits(seen: Map<Branch, Sightings>, branches: Set<Branch>) -> Count {
+  var fewest: Count = Int.max_value()
   for branch in branches { fewest = min(fewest, seen[branch].hits) }
   fewest
 }

@@ -80,6 +80,19 @@ test "an input that's too quick to measure doesn't take every trial" {
   expect corpus.share_out(100) == [75, 25]
 }
 
+test "one trial or one microsecond still decides the choice when the numbers are huge" {
+  huge = 1 << 59
+  var by_trials = Corpus.new(), by_time = Corpus.new()
+  for (branch, extra) in [(u64(1), 1), (2, 0)] {
+    _ = by_trials.report([branch], huge * 1us)
+    by_trials.hold(InputId(Int(branch)), huge + extra)
+    _ = by_time.report([branch], (huge + extra) * 1us)
+  }
+
+  expect by_trials.chosen_id() == InputId(2)
+  expect by_time.chosen_id() == InputId(2)
+}
+
 test "trials count against an input while they're held, and not once they're handed back" {
   var corpus = Corpus.new()
   _ = corpus.report([1], 1ms)

@@ -3,6 +3,9 @@
 // A number of trials. One trial is one run of one altered copy of an input.
 pub type Trials = Int where it >= 0
 
+// A number of reports, or of anything else that's counted one at a time.
+pub type Count = Int where it >= 0
+
 // Trials that workers still hold count too, or every free worker would be sent to the same place.
 pub data Usage { spent: Trials = 0, held: Trials = 0 }
 

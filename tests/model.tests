@@ -1,4 +1,5 @@
 // Runs the scheduler beside a slow, plain model that keeps a full history and caches nothing.
+import big { Integer }
 import random
 import ../budget { Grant, GrantId }
 import ../corpus { Kept, Verdict }
@@ -83,14 +84,24 @@ fn Model.stall(self, at: Int) -> Int {
   @targets[at].spent_since_discovery + held
 }
 
-fn Model.cost(self, at: Int, input: Saved) -> Int {
+fn Model.cost(self, at: Int, input: Saved) -> Integer {
   held = @trials_where(
     given => given.used is none
       and Int(given.grant.target) == at
       and Int(given.grant.input) == input.id
   )
   rarest = input.branches.map(branch => @targets[at].hits(branch)).sorted()[0]
-  (input.spent + held + 1) * max(input.micros, 1) * rarest
+  Integer.from_int(input.spent + held).add_int(1).mul_int(max(input.micros, 1)).mul_int(rarest)
+}
+
+// The favored inputs are oldest first, so a tie goes to the older.
+fn Model.cheapest(self, at: Int) -> Saved {
+  var best = @targets[at].favored[0]
+  for input in @targets[at].favored {
+    if @cost(at, input).compare(@cost(at, best)) < 0 { best = input }
+  }
+
+  best
 }
 
 fn Model.next(edit self) -> Next {
@@ -116,7 +127,7 @@ fn Model.next(edit self) -> Next {
   }
 
   first = line[0]
-  input = @targets[first].favored.sorted_by(each => (@cost(first, each), each.id))[0]
+  input = @cheapest(first)
 
   fit_in_time = max(@settings.grant_time.micros() / max(input.micros, 1), 1)
   var limits: List<Int> = [now.available, @settings.max_grant, fit_in_time]
@@ -158,9 +169,13 @@ type Step =
   | next
   | settle(Few, Few)
 
-fn take_step(edit scheduler: Scheduler, edit model: Model, step: Step, first_branch: Int = 0) {
+// These are added to a step's numbers, so that they can be huge and still be close together.
+data Offsets { branch: Int = 0, trials: Int = 0, micros: Int = 0 }
+
+fn take_step(edit scheduler: Scheduler, edit model: Model, step: Step, offsets: Offsets) {
   match step {
-    :add_target(minimum) => {
+    :add_target(few) => {
+      minimum = offsets.trials + few
       expect scheduler.add_target(minimum) == TargetId(model.targets.size)
       model.targets.push(ModelTarget { minimum })
     }
@@ -169,9 +184,10 @@ fn take_step(edit scheduler: Scheduler, edit model: Model, step: Step, first_bra
       scheduler.set_paused(TargetId(at), is_paused)
       model.targets[at].is_paused = is_paused
     }
-    :report(pick, few, micros) => {
+    :report(pick, few, time) => {
       at = pick % model.targets.size
-      branches = few.map(branch => u64(first_branch + branch))
+      branches = few.map(branch => u64(offsets.branch + branch))
+      micros = offsets.micros + time
       expected = model.targets[at].report(branches, micros)
       expect scheduler.report(TargetId(at), branches, micros * 1us) == expected
     }
@@ -179,10 +195,11 @@ fn take_step(edit scheduler: Scheduler, edit model: Model, step: Step, first_bra
       expected = model.next()
       expect scheduler.next() == expected
     }
-    :settle(pick, used) => {
+    :settle(pick, few) => {
       open = model.open_grants()
       if open.is_empty() { return }
       grant = open[pick % open.size]
+      used = max(grant.trials - 4, 0) + few
       if used > grant.trials {
         expect scheduler.settle(grant.id, used) fails :overrun(_)
       } else {
@@ -197,11 +214,14 @@ fn take_step(edit scheduler: Scheduler, edit model: Model, step: Step, first_bra
   expect scheduler.open_grants() == model.open_grants()
 }
 
-fn start(budget: Int, bonus_per_round: Few) -> (Scheduler, Model) {
-  settings = Settings { budget, bonus_per_round, max_grant: 4, grant_time: 12us }
+fn start(settings: Settings, offsets: Offsets) -> (Scheduler, Model) {
   var scheduler = Scheduler.new(settings), model = Model { settings }
-  take_step(edit scheduler, edit model, :add_target(3))
+  take_step(edit scheduler, edit model, :add_target(3), offsets)
   (scheduler, model)
+}
+
+fn small_settings(budget: Int, bonus_per_round: Few) -> Settings {
+  Settings { budget, bonus_per_round, max_grant: 4, grant_time: 12us }
 }
 
 fn expect_same_inputs(scheduler: Scheduler, model: Model) {
@@ -217,15 +237,14 @@ fn expect_same_inputs(scheduler: Scheduler, model: Model) {
 }
 
 test "any calls get the model's answers" (budget: u8, bonus: Few, steps: List<Step>) {
-  var (scheduler, model) = start(budget, bonus)
-  for step in steps { take_step(edit scheduler, edit model, step) }
+  var (scheduler, model) = start(small_settings(budget, bonus), Offsets {})
+  for step in steps { take_step(edit scheduler, edit model, step, Offsets {}) }
   expect_same_inputs(scheduler, model)
 }
 
 // Generated lists are short, and seldom get through many rounds or to the end of the budget.
-test "a whole engagement gets the model's answers" {
-  var rng = random.new(each(0..20))
-  var (scheduler, model) = start(150 + rng.below(100), rng.below(8))
+fn run_engagement(edit rng: random.Rng, settings: Settings, offsets: Offsets) {
+  var (scheduler, model) = start(settings, offsets)
   for count in 0..5000 {
     if model.progress().spent == model.settings.budget { break }
     step: Step = match rng.below(100) {
@@ -237,9 +256,28 @@ test "a whole engagement gets the model's answers" {
     }
 
     // The branches drift, so that discoveries keep coming.
-    take_step(edit scheduler, edit model, step, first_branch: count / 50)
+    take_step(edit scheduler, edit model, step, Offsets { ..offsets, branch: count / 50 })
   }
 
   expect_same_inputs(scheduler, model)
   expect model.round > 1 and scheduler.next() == :finished
+}
+
+test "a whole engagement gets the model's answers" {
+  var rng = random.new(each(0..20))
+  settings = small_settings(150 + rng.below(100), rng.below(8))
+  run_engagement(edit rng, settings, Offsets {})
+}
+
+test "an engagement with huge trial counts or run times gets the model's answers" {
+  var rng = random.new(each(0..4))
+  (trials, micros) = each((0, 1 << 59), (1 << 56, 0), (1 << 29, 1 << 30))
+  settings = Settings {
+    budget: 60 * trials + 150,
+    bonus_per_round: trials + rng.below(8),
+    max_grant: trials + 4,
+    grant_time: (1 << 60) * 1us,
+  }
+
+  run_engagement(edit rng, settings, Offsets { trials, micros })
 }
