@@ -1,7 +1,7 @@
 // What's known about one target's inputs: which are favored, how often each branch is reached, and
 // so which input deserves the next trials.
 import ./cost { Cost }
-import ./cover { Branch, Cover, Input, InputId, RunTime }
+import ./cover { Branch, Cover, Input, InputId, Member, RunTime }
 import ./usage { Count, Trials, Usage }
 
 // What became of an input that was reported.
@@ -42,12 +42,39 @@ pub type Corpus {
   claim every id: InputId {
     if @cover.favors(id) { Int(id) <= @reports }
   }
-  claim every _, sightings in @seen { sightings.last_report <= @reports }
+  claim every _, sightings in @seen { 1 <= sightings.hits <= sightings.last_report <= @reports }
+  claim every id: InputId { @standings.has(id) == @cover.favors(id) }
+  claim are_never_too_high(@standings, @cover.members, @seen)
+  claim every method except [report] {
+    identical(@cover, old @cover) and identical(@seen, old @seen) and @reports == old @reports
+  }
+
+spec fn are_never_too_high(
+  standings: Map<InputId, Standing>,
+  members: [Member],
+  seen: Map<Branch, Sightings>,
+) -> Bool {
+  every member in members {
+    standings.get(member.input.id) is some(standing)
+      and every branch in member.input.branches { standing.rarest_hits <= hits_in(seen, branch) }
+  }
+}
+
+spec fn hits_in(seen: Map<Branch, Sightings>, branch: Branch) -> Int {
+  seen.get(branch)?.hits else 0
+}
+
+// How many reports have reached a branch.
+pub spec fn Corpus.hits(self, branch: Branch) -> Int { hits_in(@seen, branch) }
+
+// The trials that count against an input, or none if it isn't favored.
+pub spec fn Corpus.usage(self, id: InputId) -> Usage? { @standings.get(id)?.usage }
 
 pub spec fn Corpus.has_issued(self, id: InputId) -> Bool { Int(id) <= @reports }
 
 pub fn Corpus.new() -> Corpus {
   claim result.cover.members.is_empty()
+  claim every branch: Branch { result.hits(branch) == 0 }
 
   Corpus { cover: Cover.new() }
 }
@@ -78,6 +105,40 @@ pub spec fn Corpus.is_told_by(self, earlier: Corpus, verdict: Verdict) -> Bool {
   }
 }
 
+// A report adds one hit to each of its branches. The inputs that stay keep their trials, and a new
+// one starts with none if it's a discovery, or else with the most of any that it replaces.
+pub spec fn Corpus.has_counted(
+  self,
+  earlier: Corpus,
+  branches: [Branch],
+  verdict: Verdict,
+) -> Bool {
+  (every branch: Branch {
+    @hits(branch) == earlier.hits(branch) + Int(branches.has(branch))
+  })
+    and every id: InputId {
+      match @usage(id) {
+        none => true
+        some(usage) => if verdict is :kept(kept) and id == kept.input {
+          usage.held == 0
+            and if earlier.lacks_any(branches) {
+              usage.spent == 0
+            } else {
+              is_most_spent(usage.spent, earlier.standings, kept.dropped)
+            }
+        } else {
+          earlier.usage(id) == usage
+        }
+      }
+    }
+}
+
+spec fn is_most_spent(most: Int, standings: Map<InputId, Standing>, inputs: [InputId]) -> Bool {
+  (every id in inputs {
+    standings.get(id) is some(standing) and standing.usage.spent <= most
+  }) and (most == 0 or any id in inputs { standings.get(id)?.usage.spent == most })
+}
+
 // An input is worth keeping if it reaches a new branch, or can replace a slower input.
 pub spec fn Corpus.would_keep(self, branches: [Branch], run_time: RunTime) -> Bool {
   @lacks_any(branches) or @cover.has_slower(run_time, branches)
@@ -95,6 +156,7 @@ pub fn Corpus.report(edit self, branches: [Branch], run_time: RunTime) -> Verdic
 
   claim @follows(old self, branches, result)
   claim @is_told_by(old self, result)
+  claim @has_counted(old self, branches, result)
   claim (result is :kept(_)) == (old self).would_keep(branches, run_time)
   claim every id: InputId {
     if (old self).has_issued(id) { @has_issued(id) }
@@ -125,7 +187,7 @@ pub fn Corpus.report(edit self, branches: [Branch], run_time: RunTime) -> Verdic
 pub fn Corpus.choose(edit self) -> (InputId, RunTime) {
   require not @cover.members.is_empty()
   claim any member in @cover.members { member.input.id == result.0 }
-  claim identical(@cover, old @cover)
+  claim every id: InputId { @usage(id) == (old self).usage(id) }
 
   var best = 0, lowest = (Cost { high: i128.max_value(), low: 0 }, 0)
   for at, member in @cover.members {
@@ -143,26 +205,58 @@ pub fn Corpus.choose(edit self) -> (InputId, RunTime) {
   (chosen.id, chosen.run_time)
 }
 
+// Trials have been added to one input, if it's still favored, and to no other.
+pub spec fn Corpus.has_added(self, earlier: Corpus, input: InputId, held: Int, spent: Int) -> Bool {
+  every id: InputId {
+    if id == input and earlier.usage(id) is some(was) {
+      @usage(id) is some(now) and now.held == was.held + held and now.spent == was.spent + spent
+    } else {
+      @usage(id) == earlier.usage(id)
+    }
+  }
+}
+
 // Notes that a worker has been given trials on a favored input.
 pub fn Corpus.hold(edit self, input: InputId, trials: Trials) {
+  proved require @cover.favors(input)
+  claim @has_added(old self, input, held: trials, spent: 0)
+
   @standings[input].usage.held += trials
 }
 
 // Notes that a worker has finished with an input, which may have been dropped in the meantime.
 pub fn Corpus.settle(edit self, input: InputId, granted: Trials, used: Trials) {
+  claim @has_added(old self, input, held: -granted, spent: used)
+
   if edit @standings.get(input) is some(standing) { standing.usage.settle(granted, used) }
 }
 
 fn Standing.cost(self, run_time: RunTime) -> Cost { Cost(@usage.total(), run_time, @rarest_hits) }
 
 fn rarest_hits(seen: Map<Branch, Sightings>, branches: Set<Branch>) -> Count {
+  proved require not branches.is_empty()
+  claim every branch in branches { result <= hits_in(seen, branch) }
+  claim any branch in branches { result == hits_in(seen, branch) }
+
   var fewest: Count = Int.max_value()
-  for branch in branches { fewest = min(fewest, seen[branch].hits) }
+  for branch in branches {
+    invariant fewest == Int.max_value() or any each in branches { fewest == hits_in(seen, each) }
+
+    fewest = min(fewest, seen[branch].hits)
+  }
+
+  prove branches.has(branches.key_at(0))
   fewest
 }
 
 // Removes the standings of some inputs, and returns the most trials that were spent on any of them.
 fn forget(edit standings: Map<InputId, Standing>, inputs: [InputId]) -> Trials {
+  proved require every id in inputs { standings.has(id) and inputs.count_of(id) == 1 }
+  claim is_most_spent(result, old standings, inputs)
+  claim every id: InputId {
+    standings.get(id) == if inputs.has(id) { none } else { (old standings).get(id) }
+  }
+
   var most_spent: Trials = 0
   for input in inputs {
     standing = standings.swap_remove(input) else panic("a favored input has a standing")
@@ -174,14 +268,22 @@ fn forget(edit standings: Map<InputId, Standing>, inputs: [InputId]) -> Trials {
 
 // Counts one hit on each branch, however often it's listed, and returns how many were new.
 fn count_hits(edit seen: Map<Branch, Sightings>, branches: [Branch], report: Int) -> Size {
-  proved require every _, sightings in seen { sightings.last_report < report }
+  proved require every _, sightings in seen {
+    1 <= sightings.hits <= sightings.last_report < report
+  }
+
   proved require report > 0
   claim every branch, sightings in seen {
-    sightings.last_report <= report and (sightings.last_report == report) == branches.has(branch)
+    1 <= sightings.hits <= sightings.last_report <= report
+      and (sightings.last_report == report) == branches.has(branch)
   }
 
   claim every branch: Branch {
     seen.has(branch) == ((old seen).has(branch) or branches.has(branch))
+  }
+
+  claim every branch: Branch {
+    hits_in(seen, branch) == hits_in(old seen, branch) + Int(branches.has(branch))
   }
 
   claim (result == 0) == every branch in branches { (old seen).has(branch) }

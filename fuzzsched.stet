@@ -109,6 +109,14 @@ pub type Scheduler {
     }
   }
 
+  // **Rarity.** Only a report changes how common a branch is.
+  claim every method except [report] {
+    every at, was in old @targets {
+      at < @targets.size
+        and every branch: Branch { @targets[at].corpus.hits(branch) == was.corpus.hits(branch) }
+    }
+  }
+
   // **Ids.** An id that has been used stays used, even once its input is dropped.
   claim every method {
     every at, was in old @targets {
@@ -184,6 +192,11 @@ export fn Scheduler.report(
 
   claim if succeeds {
     (result is :kept(_)) == (old @targets)[Int(target)].corpus.would_keep(branches, run_time)
+  }
+
+  // **Rarity.** The counts that inputs are chosen by are kept true.
+  claim if succeeds {
+    @targets[Int(target)].corpus.has_counted((old @targets)[Int(target)].corpus, branches, result)
   }
 
   at = @position(target)
