@@ -183,14 +183,75 @@ pub fn Corpus.report(edit self, branches: [Branch], run_time: RunTime) -> Verdic
   :kept(Kept { input: id, new_branches, dropped })
 }
 
+pub spec fn Corpus.trials_on(self, id: InputId) -> Int {
+  if @usage(id) is some(usage) { usage.spent + usage.held } else { 0 }
+}
+
+// What an input would cost if it were judged by one of its branches, and then its age.
+pub spec fn Corpus.rank(self, input: Input, branch: Branch) -> (Int, Int) {
+  (cost.exact(@trials_on(input.id), input.run_time, @hits(branch)), Int(input.id))
+}
+
+// Judged by its rarest branch, an input ranks ahead of every favored one, by any of theirs.
+pub spec fn Corpus.is_first_choice(self, input: Input) -> Bool {
+  any rarest in input.branches {
+    every other in @cover.members {
+      every branch in other.input.branches { @rank(input, rarest) <= @rank(other.input, branch) }
+    }
+  }
+}
+
+// Whatever the formula, a rare branch is never passed over for commoner ones, if its input is no
+// slower and has had no more trials.
+pub proof fn rare_is_not_passed_over(corpus: Corpus, chosen: Input, other: Input, rare: Branch) {
+  require corpus.is_first_choice(chosen)
+  require cover.holds(corpus.cover.members, other), other.branches.has(rare)
+  require other.run_time <= chosen.run_time
+  require corpus.trials_on(other.id) <= corpus.trials_on(chosen.id)
+  claim any branch in chosen.branches { corpus.hits(branch) <= corpus.hits(rare) }
+
+  prove every branch in chosen.branches {
+    corpus.hits(branch) <= corpus.hits(rare)
+      or corpus.rank(other, rare) < corpus.rank(chosen, branch)
+  } by {
+    cost.rarer_costs_less(
+      corpus.trials_on(other.id),
+      other.run_time,
+      corpus.hits(rare),
+      corpus.trials_on(chosen.id),
+      chosen.run_time,
+      corpus.hits(branch),
+    )
+  }
+}
+
 // Returns the favored input with the lowest cost, and its run time. A tie goes to the older input.
 pub fn Corpus.choose(edit self) -> (InputId, RunTime) {
   require not @cover.members.is_empty()
-  claim any member in @cover.members { member.input.id == result.0 }
+  claim any member in @cover.members {
+    (member.input.id, member.input.run_time) == result and (old self).is_first_choice(member.input)
+  }
+
   claim every id: InputId { @usage(id) == (old self).usage(id) }
 
   var best = 0, lowest = (Cost { high: i128.max_value(), low: 0 }, 0)
   for at, member in @cover.members {
+    invariant every id: InputId { @standings.get(id)?.usage == (old self).usage(id) }
+    invariant are_never_too_high(@standings, @cover.members, @seen)
+    invariant if at == 0 {
+      lowest.0.high == i128.max_value()
+    } else {
+      best < at and any rarest in @cover.members[best].input.branches {
+        (lowest.0.value(), lowest.1) == (old self).rank(@cover.members[best].input, rarest)
+      }
+    }
+
+    invariant every i in 0..at {
+      every branch in @cover.members[i].input.branches {
+        (lowest.0.value(), lowest.1) <= (old self).rank(@cover.members[i].input, branch)
+      }
+    }
+
     input = member.input
     edit standing = @standings[input.id]
 

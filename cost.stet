@@ -6,7 +6,29 @@ import ./usage { Count, Trials }
 // branch is. Serving the lowest first gives ten times the time to a branch that's ten times as
 // rare.
 pub spec fn exact(trials: Int, run_time: RunTime, hits: Int) -> Int {
+  opaque
+
   (trials + 1) * max(run_time.micros(), 1) * hits
+}
+
+pub proof fn commoner_costs_more(trials: Int, run_time: RunTime, fewer: Int, more: Int) {
+  about exact(trials, run_time, fewer), exact(trials, run_time, more)
+  claim if trials >= 0 and fewer <= more {
+    exact(trials, run_time, fewer) <= exact(trials, run_time, more)
+  }
+}
+
+pub proof fn rarer_costs_less(
+  trials: Int,
+  run_time: RunTime,
+  hits: Int,
+  more_trials: Int,
+  slower: RunTime,
+  more_hits: Int,
+) {
+  claim if 0 <= trials <= more_trials and run_time <= slower and 0 <= hits < more_hits {
+    exact(trials, run_time, hits) < exact(more_trials, slower, more_hits)
+  }
 }
 
 const base = 1 << 62
@@ -21,6 +43,7 @@ pub spec fn Cost.value(self) -> Int { @high * base + @low }
 
 pub fn Cost.new(trials: Trials, run_time: RunTime, hits: Count) -> Cost {
   claim result.value() == exact(trials, run_time, hits)
+  claim result.high < i128.max_value()
 
   micros = cover.micros_per_trial(run_time)
   time = i128(trials) * micros + micros

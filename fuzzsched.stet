@@ -116,6 +116,11 @@ pub type Scheduler {
         and every branch: Branch { @targets[at].corpus.hits(branch) == was.corpus.hits(branch) }
     }
   }
+  claim every method except [report, next, settle] {
+    every at, was in old @targets {
+      at < @targets.size and identical(@targets[at].corpus, was.corpus)
+    }
+  }
 
   // **Ids.** An id that has been used stays used, even once its input is dropped.
   claim every method {
@@ -229,12 +234,12 @@ export fn Scheduler.next(edit self) -> Next {
       and @budget.open.get(grant.id) == grant
   }
 
-  // It's for a favored input of an active target.
+  // **Rarity.** It's for the favored input that has the lowest cost, of an active target.
   claim if result is :work(grant) {
-    was[Int(grant.target)].is_active()
-      and any member in was[Int(grant.target)].corpus.cover.members {
-        member.input.id == grant.input
-      }
+    served = was[Int(grant.target)]
+    served.is_active() and any member in served.corpus.cover.members {
+      member.input.id == grant.input and served.corpus.is_first_choice(member.input)
+    }
   }
 
   // **Minimum share.** A round only ends when no active target is owed anything. Each is then owed
@@ -280,6 +285,14 @@ export fn Scheduler.next(edit self) -> Next {
     }
   }
 
+  // The trials count against that input, and no other.
+  claim if result is :work(grant) {
+    every at, each in was {
+      held = if at == Int(grant.target) { grant.trials } else { 0 }
+      @targets[at].corpus.has_added(each.corpus, grant.input, held, spent: 0)
+    }
+  }
+
   if @budget.available == 0 {
     return if @budget.open.is_empty() { :finished } else { :wait }
   }
@@ -318,6 +331,14 @@ export fn Scheduler.settle(edit self, grant: GrantId, used: Trials) fails Settle
       and @budget.available == old @budget.available + given.trials - used
       and @budget.spent == old @budget.spent + used
     else => fails and identical(self, old self)
+  }
+
+  // The trials that were run count against the grant's input, and no other.
+  claim if succeeds and (old @budget).open.get(grant) is some(given) {
+    every at, was in old @targets {
+      (held, spent) = if at == Int(given.target) { (-given.trials, used) } else { (0, 0) }
+      @targets[at].corpus.has_added(was.corpus, given.input, held, spent)
+    }
   }
 
   closed = @budget.settle(grant, used)
