@@ -38,8 +38,35 @@ pub type Budget {
   claim every id, grant in @open { grant.id == id and Int(id) <= @grants_given }
   claim every method { @total == old @total and @grants_given >= old @grants_given }
 
+// The trials in a target's open grants.
+pub spec fn Budget.held_for(self, target: TargetId) -> Int {
+  @open.values().sum(grant => if grant.target == target { grant.trials } else { 0 })
+}
+
+// The trials in the open grants for one of its inputs.
+pub spec fn Budget.held_on(self, target: TargetId, input: InputId) -> Int {
+  @open.values()
+    .sum(grant => if grant.target == target and grant.input == input { grant.trials } else { 0 })
+}
+
+// It holds `trials` more than another budget for one input, and the same for all the rest.
+pub spec fn Budget.holds_more(
+  self,
+  other: Budget,
+  target: TargetId,
+  input: InputId,
+  trials: Int,
+) -> Bool {
+  every each: TargetId {
+    more = if each == target { trials } else { 0 }
+    @held_for(each) == other.held_for(each) + more and every id: InputId {
+      @held_on(each, id) == other.held_on(each, id) + if id == input { more } else { 0 }
+    }
+  }
+}
+
 pub fn Budget.new(total: Trials) -> Budget {
-  claim result.total == total and result.available == total
+  claim result.total == total and result.available == total and result.open.is_empty()
 
   Budget { total, available: total }
 }
@@ -52,6 +79,8 @@ pub fn Budget.grant(edit self, target: TargetId, input: InputId, trials: Trials)
   claim every other: GrantId {
     other == result.id or @open.get(other) == (old @open).get(other)
   }
+
+  claim @holds_more(old self, target, input, trials)
 
   // An id is never used again, so a stale one can't settle a later grant.
   claim Int(result.id) > old @grants_given
@@ -75,6 +104,10 @@ pub fn Budget.settle(edit self, id: GrantId, used: Trials) -> Grant fails Settle
   }
 
   claim every other: GrantId { other == id or @open.get(other) == (old @open).get(other) }
+
+  claim if succeeds {
+    (old self).holds_more(self, result.target, result.input, result.trials)
+  }
 
   grant = copy (@open.get(id) else fail :not_open(id))
   if used > grant.trials { fail :overrun(grant) }

@@ -157,6 +157,8 @@ pub fn Corpus.report(edit self, branches: [Branch], run_time: RunTime) -> Verdic
   claim @follows(old self, branches, result)
   claim @is_told_by(old self, result)
   claim @has_counted(old self, branches, result)
+  claim (result is :kept(kept) and kept.new_branches > 0)
+    == any branch in branches { (old self).hits(branch) == 0 }
   claim (result is :kept(_)) == (old self).would_keep(branches, run_time)
   claim every id: InputId {
     if (old self).has_issued(id) { @has_issued(id) }

@@ -122,6 +122,26 @@ pub type Scheduler {
     }
   }
 
+  // **Stalls.** The trials that count as held, for a target or an input, are those of its open
+  // grants.
+  claim every _, grant in @budget.open {
+    0 <= Int(grant.target) < @targets.size
+      and @targets[Int(grant.target)].corpus.has_issued(grant.input)
+  }
+  claim every at, each in @targets { each.since_discovery.held == @budget.held_for(TargetId(at)) }
+  claim every at, each in @targets {
+    every id: InputId {
+      if each.corpus.usage(id) is some(usage) { usage.held == @budget.held_on(TargetId(at), id) }
+    }
+  }
+
+  // Only a report can end a stall, and only settling a grant adds to its spent trials.
+  claim every method except [report, settle] {
+    every at, was in old @targets {
+      at < @targets.size and @targets[at].since_discovery.spent == was.since_discovery.spent
+    }
+  }
+
   // **Ids.** An id that has been used stays used, even once its input is dropped.
   claim every method {
     every at, was in old @targets {
@@ -202,6 +222,14 @@ export fn Scheduler.report(
   // **Rarity.** The counts that inputs are chosen by are kept true.
   claim if succeeds {
     @targets[Int(target)].corpus.has_counted((old @targets)[Int(target)].corpus, branches, result)
+  }
+
+  // **Stalls.** A branch that no earlier report reached ends the stall, and nothing else does.
+  claim if succeeds {
+    was = (old @targets)[Int(target)]
+    is_discovery = any branch in branches { was.corpus.hits(branch) == 0 }
+    @targets[Int(target)].since_discovery.spent
+      == if is_discovery { 0 } else { was.since_discovery.spent }
   }
 
   at = @position(target)
@@ -333,11 +361,12 @@ export fn Scheduler.settle(edit self, grant: GrantId, used: Trials) fails Settle
     else => fails and identical(self, old self)
   }
 
-  // The trials that were run count against the grant's input, and no other.
+  // **Stalls.** The trials that were run count against the grant's target and input, and no other.
   claim if succeeds and (old @budget).open.get(grant) is some(given) {
     every at, was in old @targets {
       (held, spent) = if at == Int(given.target) { (-given.trials, used) } else { (0, 0) }
       @targets[at].corpus.has_added(was.corpus, given.input, held, spent)
+        and @targets[at].since_discovery.spent == was.since_discovery.spent + spent
     }
   }
 
@@ -385,6 +414,11 @@ export fn Scheduler.progress(self) -> Progress {
 }
 
 export fn Scheduler.target_progress(self, target: TargetId) -> TargetProgress fails Refusal {
+  claim succeeds == (0 <= Int(target) < @targets.size)
+  claim if succeeds {
+    result.trials_since_discovery == @targets[Int(target)].since_discovery.spent
+  }
+
   found = @targets[@position(target)]
   TargetProgress {
     is_active: found.is_active(),

@@ -212,6 +212,12 @@ fn take_step(edit scheduler: Scheduler, edit model: Model, step: Step, offsets: 
 
   expect scheduler.progress() == model.progress()
   expect scheduler.open_grants() == model.open_grants()
+  for at, expected in model.targets {
+    found = scheduler.target_progress(TargetId(at))
+    expect found.trials_since_discovery == expected.spent_since_discovery
+    expect found.favored_inputs == expected.favored.size
+    expect found.is_active == (not expected.is_paused and expected.favored.size > 0)
+  }
 }
 
 fn start(settings: Settings, offsets: Offsets) -> (Scheduler, Model) {
