@@ -79,6 +79,12 @@ pub fn Corpus.new() -> Corpus {
   Corpus { cover: Cover.new() }
 }
 
+pub proof fn is_seeded_once_hit(corpus: Corpus) {
+  claim corpus.cover.members.is_empty() == every branch: Branch { corpus.hits(branch) == 0 }
+
+  if corpus.cover.members.first() is some(member) { prove corpus.hits(member.witness) > 0 }
+}
+
 pub fn Corpus.branch_count(self) -> Size { @seen.size }
 
 // Each favored input was favored before, or else is the one that the verdict kept.
@@ -234,6 +240,7 @@ pub fn Corpus.choose(edit self) -> (InputId, RunTime) {
     (member.input.id, member.input.run_time) == result and (old self).is_first_choice(member.input)
   }
 
+  claim @cover.favors(result.0) and @has_issued(result.0)
   claim every id: InputId { @usage(id) == (old self).usage(id) }
 
   var best = 0, lowest = (Cost { high: i128.max_value(), low: 0 }, 0)

@@ -74,6 +74,7 @@ pub type Scheduler {
   claim @budget.spent + @budget.open.values().sum(grant => grant.trials) <= @settings.budget
   claim @budget.total == @settings.budget
   claim every method { @settings == old @settings }
+  claim every method except [add_target] { @targets.size == (old @targets).size }
   claim every method except [next, settle] { identical(@budget, old @budget) }
 
   // **Minimum share.** Only `next` can end a round, or lower what a target is owed.
@@ -153,6 +154,8 @@ pub type Scheduler {
 
 export fn Scheduler.new(settings: Settings) -> Scheduler {
   claim result.settings == settings and result.budget.available == settings.budget
+  claim result.targets.is_empty() and result.budget.open.is_empty()
+  claim result.round == 1 and result.bonus_left == settings.bonus_per_round
 
   Scheduler { settings, budget: Budget.new(settings.budget), bonus_left: settings.bonus_per_round }
 }
@@ -163,6 +166,11 @@ export fn Scheduler.add_target(edit self, minimum_share: Trials) -> TargetId {
   claim @targets[Int(result)].minimum_share == minimum_share
   claim @targets[Int(result)].owed == minimum_share
 
+  // It's a new target, which isn't paused or stalled, and has seen nothing.
+  claim Int(result) == (old @targets).size and @targets.size == Int(result) + 1
+  claim not @targets[Int(result)].is_paused and @targets[Int(result)].stalled_for() == 0
+  claim every branch: Branch { @targets[Int(result)].corpus.hits(branch) == 0 }
+
   @targets.push(Target { corpus: Corpus.new(), minimum_share, owed: minimum_share })
   TargetId(@targets.size - 1)
 }
@@ -172,7 +180,9 @@ export fn Scheduler.add_target(edit self, minimum_share: Trials) -> TargetId {
 export fn Scheduler.set_paused(edit self, target: TargetId, is_paused: Bool) fails Refusal {
   claim succeeds == (0 <= Int(target) < (old @targets).size)
   claim if succeeds {
-    @targets[Int(target)].is_paused == is_paused
+    every at, was in old @targets {
+      @targets[at].is_paused == if at == Int(target) { is_paused } else { was.is_paused }
+    }
   } else {
     identical(self, old self)
   }
@@ -299,6 +309,34 @@ export fn Scheduler.next(edit self) -> Next {
   claim @bonus_left
     <= if @round != old @round { @settings.bonus_per_round } else { old @bonus_left }
 
+  // A round starts with its whole bonus, and only the trials beyond a minimum come out of it.
+  claim if result is :work(grant) {
+    bonus = if @round != old @round { @settings.bonus_per_round } else { old @bonus_left }
+    is_bonus = was[Int(grant.target)].due(@round != old @round) == 0
+    @bonus_left == if is_bonus and bonus > 0 { bonus - grant.trials } else { bonus }
+  }
+
+  // A grant is as large as the settings, the budget and what's left of its share or bonus allow.
+  claim if result is :work(grant) {
+    served = was[Int(grant.target)]
+    due = served.due(@round != old @round)
+    bonus = if @round != old @round { @settings.bonus_per_round } else { old @bonus_left }
+    left = if due > 0 { due } else if bonus > 0 { bonus } else { old @budget.available }
+    any member in served.corpus.cover.members {
+      fit = max(@settings.grant_time.micros() / max(member.input.run_time.micros(), 1), 1)
+      member.input.id == grant.input
+        and grant.trials == min(min(fit, @settings.max_grant), min(left, old @budget.available))
+    }
+  }
+
+  // Targets that are owed take turns, and then the least stalled goes. A tie goes to the older.
+  claim if result is :work(grant) {
+    first = (was[Int(grant.target)].place(@round != old @round), Int(grant.target))
+    every at, other in was {
+      if other.is_active() { first <= (other.place(@round != old @round), at) }
+    }
+  }
+
   // Trials that a target is owed are never given away, and a new round can always pay what it owes.
   claim if @round != old @round or total_owed(was) <= old @budget.available {
     total_owed(@targets) <= @budget.available
@@ -406,6 +444,7 @@ export fn Scheduler.favored(self, target: TargetId) -> List<Favored> fails Refus
 }
 
 export fn Scheduler.progress(self) -> Progress {
+  claim result.round == @round
   claim result.available == @budget.available and result.spent == @budget.spent
   claim result.held == @budget.open.values().sum(grant => grant.trials)
 
@@ -416,7 +455,8 @@ export fn Scheduler.progress(self) -> Progress {
 export fn Scheduler.target_progress(self, target: TargetId) -> TargetProgress fails Refusal {
   claim succeeds == (0 <= Int(target) < @targets.size)
   claim if succeeds {
-    result.trials_since_discovery == @targets[Int(target)].since_discovery.spent
+    result.is_active == @targets[Int(target)].is_active()
+      and result.trials_since_discovery == @targets[Int(target)].since_discovery.spent
   }
 
   found = @targets[@position(target)]
@@ -430,6 +470,8 @@ export fn Scheduler.target_progress(self, target: TargetId) -> TargetProgress fa
 
 // Lists the grants that haven't been settled, oldest first, so that a dead worker's can be found.
 export fn Scheduler.open_grants(self) -> List<Grant> {
+  claim is_permutation(result, @budget.open.values())
+
   @budget.open.values().sorted_by(grant => Int(grant.id))
 }
 

@@ -1,5 +1,6 @@
 // One contract, or one entry point, that's being fuzzed, and the rule for whose turn it is.
 import ./corpus { Corpus }
+import ./cover { Branch }
 import ./usage { Trials, Usage }
 
 // Targets are numbered from 0, in the order that they were added.
@@ -17,7 +18,13 @@ pub data Target {
   is_paused: Bool = false,
 }
 
-pub fn Target.is_active(self) -> Bool { not @is_paused and not @corpus.cover.members.is_empty() }
+pub fn Target.is_active(self) -> Bool {
+  // The claims on minimum shares call this too, so it has its own, in the harness's terms.
+  claim result == (not @is_paused and any branch: Branch { @corpus.hits(branch) > 0 })
+
+  proof corpus.is_seeded_once_hit(@corpus)
+  not @is_paused and not @corpus.cover.members.is_empty()
+}
 
 pub fn Target.is_owed(self) -> Bool { @is_active() and @owed > 0 }
 
@@ -26,6 +33,12 @@ pub spec fn Target.due(self, is_new_round: Bool) -> Int {
 }
 
 pub spec fn Target.stalled_for(self) -> Int { @since_discovery.spent + @since_discovery.held }
+
+// Of two active targets, the one with the lower place is served first.
+pub spec fn Target.place(self, is_new_round: Bool) -> (Int, Int) {
+  due = @due(is_new_round)
+  if due > 0 { (0, @minimum_share - due) } else { (1, @stalled_for()) }
+}
 
 pub spec fn total_owed(targets: [Target]) -> Int {
   targets.sum(target => if target.is_active() { target.owed } else { 0 })
@@ -63,6 +76,12 @@ pub fn next_in_line(targets: [Target]) -> Size {
   claim targets[result].owed > 0 or every other in targets {
     if other.is_active() {
       other.owed == 0 and targets[result].stalled_for() <= other.stalled_for()
+    }
+  }
+
+  claim every at, other in targets {
+    if other.is_active() {
+      (targets[result].place(false), result) <= (other.place(false), at)
     }
   }
 
