@@ -49,6 +49,11 @@ pub spec fn Budget.held_on(self, target: TargetId, input: InputId) -> Int {
     .sum(grant => if grant.target == target and grant.input == input { grant.trials } else { 0 })
 }
 
+pub proof fn held_is_in_budget(budget: Budget, target: TargetId, input: InputId) {
+  claim budget.held_for(target) <= budget.total - budget.available - budget.spent
+  claim budget.held_on(target, input) <= budget.total - budget.available - budget.spent
+}
+
 // It holds `trials` more than another budget for one input, and the same for all the rest.
 pub spec fn Budget.holds_more(
   self,
@@ -85,7 +90,7 @@ pub fn Budget.grant(edit self, target: TargetId, input: InputId, trials: Trials)
   // An id is never used again, so a stale one can't settle a later grant.
   claim Int(result.id) > old @grants_given
 
-  @grants_given += 1
+  @grants_given = usage.one_more(@grants_given)
   grant = Grant { id: GrantId(@grants_given), target, input, trials }
   @available -= trials
   @open[grant.id] = grant

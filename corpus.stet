@@ -170,7 +170,7 @@ pub fn Corpus.report(edit self, branches: [Branch], run_time: RunTime) -> Verdic
     if (old self).has_issued(id) { @has_issued(id) }
   }
 
-  @reports += 1
+  @reports = usage.one_more(@reports)
   number = @reports
   new_branches = count_hits(edit @seen, branches, number)
   if new_branches == 0
@@ -288,14 +288,15 @@ pub spec fn Corpus.has_added(self, earlier: Corpus, input: InputId, held: Int, s
 
 // Notes that a worker has been given trials on a favored input.
 pub fn Corpus.hold(edit self, input: InputId, trials: Trials) {
-  proved require @cover.favors(input)
+  proved require @cover.favors(input) and @trials_on(input) + trials <= Int.max_value()
   claim @has_added(old self, input, held: trials, spent: 0)
 
-  @standings[input].usage.held += trials
+  @standings[input].usage.hold(trials)
 }
 
 // Notes that a worker has finished with an input, which may have been dropped in the meantime.
 pub fn Corpus.settle(edit self, input: InputId, granted: Trials, used: Trials) {
+  proved require if @usage(input) is some(usage) { used <= granted <= usage.held }
   claim @has_added(old self, input, held: -granted, spent: used)
 
   if edit @standings.get(input) is some(standing) { standing.usage.settle(granted, used) }
@@ -304,7 +305,7 @@ pub fn Corpus.settle(edit self, input: InputId, granted: Trials, used: Trials) {
 fn Standing.cost(self, run_time: RunTime) -> Cost { Cost(@usage.total(), run_time, @rarest_hits) }
 
 fn rarest_hits(seen: Map<Branch, Sightings>, branches: Set<Branch>) -> Count {
-  proved require not branches.is_empty()
+  proved require not branches.is_empty() and every branch in branches { seen.has(branch) }
   claim every branch in branches { result <= hits_in(seen, branch) }
   claim any branch in branches { result == hits_in(seen, branch) }
 

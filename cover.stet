@@ -252,6 +252,7 @@ fn drop_spare(edit members: List<Member>, edit holders: Map<Branch, Int>) -> Lis
 
 fn find_witness(member: Member, holders: Map<Branch, Int>) -> Branch? {
   proved require member.input.branches.has(member.witness)
+  proved require every branch in member.input.branches { holders.has(branch) }
   claim match result {
     some(branch) => member.input.branches.has(branch) and holders.get(branch) == 1
     none => every branch in member.input.branches { holders.get(branch) != 1 }
@@ -266,6 +267,7 @@ fn find_witness(member: Member, holders: Map<Branch, Int>) -> Branch? {
 }
 
 fn count_in(edit holders: Map<Branch, Int>, branches: Set<Branch>) {
+  proved require every branch in branches { (holders.get(branch) else 0) < Int.max_value() }
   claim every branch: Branch {
     (holders.get(branch) else 0) == ((old holders).get(branch) else 0) + Int(branches.has(branch))
   }
@@ -274,6 +276,7 @@ fn count_in(edit holders: Map<Branch, Int>, branches: Set<Branch>) {
 }
 
 fn count_out(edit holders: Map<Branch, Int>, branches: Set<Branch>) {
+  proved require every branch in branches { (holders.get(branch) else 0) > 0 }
   claim every branch: Branch {
     (holders.get(branch) else 0) == ((old holders).get(branch) else 0) - Int(branches.has(branch))
   }

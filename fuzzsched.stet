@@ -1,4 +1,8 @@
 // Decides which saved inputs a fuzzing harness should mutate next, and for how many trials.
+
+// A panic would cost the harness its scheduler, in the middle of an engagement.
+must only panic explicitly
+
 import ./budget { Budget, Grant, GrantId, SettleError }
 import ./corpus { Corpus, Verdict }
 import ./cover { Branch, InputId, RunTime }
@@ -136,6 +140,13 @@ pub type Scheduler {
     }
   }
 
+  // No count of spent trials is ahead of the budget's, so none can overflow.
+  claim every each in @targets {
+    each.since_discovery.spent <= @budget.spent and every id: InputId {
+      if each.corpus.usage(id) is some(usage) { usage.spent <= @budget.spent }
+    }
+  }
+
   // Only a report can end a stall, and only settling a grant adds to its spent trials.
   claim every method except [report, settle] {
     every at, was in old @targets {
@@ -153,6 +164,7 @@ pub type Scheduler {
   }
 
 export fn Scheduler.new(settings: Settings) -> Scheduler {
+  claim never panics
   claim result.settings == settings and result.budget.available == settings.budget
   claim result.targets.is_empty() and result.budget.open.is_empty()
   claim result.round == 1 and result.bonus_left == settings.bonus_per_round
@@ -163,6 +175,7 @@ export fn Scheduler.new(settings: Settings) -> Scheduler {
 // Adds a target that gets at least `minimum_share` trials in each round, starting with this one. It
 // becomes active when its first input is kept.
 export fn Scheduler.add_target(edit self, minimum_share: Trials) -> TargetId {
+  claim never panics
   claim @targets[Int(result)].minimum_share == minimum_share
   claim @targets[Int(result)].owed == minimum_share
 
@@ -178,6 +191,7 @@ export fn Scheduler.add_target(edit self, minimum_share: Trials) -> TargetId {
 // Stops handing out a target, or starts again. It keeps its inputs, and can still be reported on.
 // Its open grants still have to be settled.
 export fn Scheduler.set_paused(edit self, target: TargetId, is_paused: Bool) fails Refusal {
+  claim never panics
   claim succeeds == (0 <= Int(target) < (old @targets).size)
   claim if succeeds {
     every at, was in old @targets {
@@ -200,6 +214,8 @@ export fn Scheduler.report(
   branches: [Branch],
   run_time: RunTime,
 ) -> Verdict fails Refusal {
+  claim never panics except [usage.one_more]
+
   claim succeeds == (0 <= Int(target) < (old @targets).size)
   claim if fails { identical(self, old self) }
 
@@ -250,6 +266,8 @@ export fn Scheduler.report(
 
 // Gives a free worker an input and a number of trials, which are held until the grant is settled.
 export fn Scheduler.next(edit self) -> Next {
+  claim never panics except [usage.one_more]
+
   spec was = old @targets
   spec has_trials = old @budget.available > 0
 
@@ -365,7 +383,7 @@ export fn Scheduler.next(edit self) -> Next {
 
   if not @targets.any(each => each.is_active()) { return :no_active_target }
   if @can_begin_round() {
-    @round += 1
+    @round = usage.one_more(@round)
     @bonus_left = @settings.bonus_per_round
     renew_shares(edit @targets)
   }
@@ -382,14 +400,17 @@ export fn Scheduler.next(edit self) -> Next {
     @bonus_left -= trials
   }
 
+  proof budget.held_is_in_budget(@budget, TargetId(at), input)
   chosen.corpus.hold(input, trials)
-  chosen.since_discovery.held += trials
+  chosen.since_discovery.hold(trials)
   :work(@budget.grant(TargetId(at), input, trials))
 }
 
 // Closes a grant, of which `used` trials were run, and returns the rest to the budget. Every
 // grant has to be settled, even if its worker has died.
 export fn Scheduler.settle(edit self, grant: GrantId, used: Trials) fails SettleError {
+  claim never panics
+
   // **Refunds.** Exactly the unused trials come back, and the grant can't be settled again.
   claim match (old @budget).open.get(grant) {
     some(given) if used <= given.trials => succeeds
@@ -417,6 +438,7 @@ export fn Scheduler.settle(edit self, grant: GrantId, used: Trials) fails Settle
 // Lists a target's favored inputs, slowest first. Between them, they reach every branch that has
 // been reported for it.
 export fn Scheduler.favored(self, target: TargetId) -> List<Favored> fails Refusal {
+  claim never panics
   claim succeeds == (0 <= Int(target) < @targets.size)
   claim if succeeds {
     every branch: Branch {
@@ -444,6 +466,7 @@ export fn Scheduler.favored(self, target: TargetId) -> List<Favored> fails Refus
 }
 
 export fn Scheduler.progress(self) -> Progress {
+  claim never panics
   claim result.round == @round
   claim result.available == @budget.available and result.spent == @budget.spent
   claim result.held == @budget.open.values().sum(grant => grant.trials)
@@ -453,6 +476,7 @@ export fn Scheduler.progress(self) -> Progress {
 }
 
 export fn Scheduler.target_progress(self, target: TargetId) -> TargetProgress fails Refusal {
+  claim never panics
   claim succeeds == (0 <= Int(target) < @targets.size)
   claim if succeeds {
     result.is_active == @targets[Int(target)].is_active()
@@ -470,6 +494,7 @@ export fn Scheduler.target_progress(self, target: TargetId) -> TargetProgress fa
 
 // Lists the grants that haven't been settled, oldest first, so that a dead worker's can be found.
 export fn Scheduler.open_grants(self) -> List<Grant> {
+  claim never panics
   claim is_permutation(result, @budget.open.values())
 
   @budget.open.values().sorted_by(grant => Int(grant.id))
