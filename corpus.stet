@@ -79,12 +79,6 @@ pub fn Corpus.new() -> Corpus {
   Corpus { cover: Cover.new() }
 }
 
-pub proof fn is_seeded_once_hit(corpus: Corpus) {
-  claim corpus.cover.members.is_empty() == every branch: Branch { corpus.hits(branch) == 0 }
-
-  if corpus.cover.members.first() is some(member) { prove corpus.hits(member.witness) > 0 }
-}
-
 pub fn Corpus.branch_count(self) -> Size { @seen.size }
 
 // Each favored input was favored before, or else is the one that the verdict kept.
@@ -221,15 +215,6 @@ pub proof fn rare_is_not_passed_over(corpus: Corpus, chosen: Input, other: Input
   prove every branch in chosen.branches {
     corpus.hits(branch) <= corpus.hits(rare)
       or corpus.rank(other, rare) < corpus.rank(chosen, branch)
-  } by {
-    cost.rarer_costs_less(
-      corpus.trials_on(other.id),
-      other.run_time,
-      corpus.hits(rare),
-      corpus.trials_on(chosen.id),
-      chosen.run_time,
-      corpus.hits(branch),
-    )
   }
 }
 
@@ -316,7 +301,6 @@ fn rarest_hits(seen: Map<Branch, Sightings>, branches: Set<Branch>) -> Count {
     fewest = min(fewest, seen[branch].hits)
   }
 
-  prove branches.has(branches.key_at(0))
   fewest
 }
 

@@ -18,19 +18,6 @@ pub proof fn commoner_costs_more(trials: Int, run_time: RunTime, fewer: Int, mor
   }
 }
 
-pub proof fn rarer_costs_less(
-  trials: Int,
-  run_time: RunTime,
-  hits: Int,
-  more_trials: Int,
-  slower: RunTime,
-  more_hits: Int,
-) {
-  claim if 0 <= trials <= more_trials and run_time <= slower and 0 <= hits < more_hits {
-    exact(trials, run_time, hits) < exact(more_trials, slower, more_hits)
-  }
-}
-
 const base = 1 << 62
 
 // That product can pass 128 bits, and a float would round it, so it's kept as two large digits.

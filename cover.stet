@@ -163,7 +163,6 @@ pub fn Cover.add(edit self, take input: Input) -> List<InputId> {
   } by {
     prove id_count(before, member.input.id) == 1
     prove id_count(@members, member.input.id) == 0
-    prove holder_count(@members, member.witness) > 0
     prove every other in before {
       if other.input.branches.has(member.witness) { other.input.id == member.input.id }
     }

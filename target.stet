@@ -22,7 +22,6 @@ pub fn Target.is_active(self) -> Bool {
   // The claims on minimum shares call this too, so it has its own, in the harness's terms.
   claim result == (not @is_paused and any branch: Branch { @corpus.hits(branch) > 0 })
 
-  proof corpus.is_seeded_once_hit(@corpus)
   not @is_paused and not @corpus.cover.members.is_empty()
 }
 
