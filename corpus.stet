@@ -82,11 +82,18 @@ pub fn Corpus.new() -> Corpus {
 pub fn Corpus.branch_count(self) -> Size { @seen.size }
 
 // Each favored input was favored before, or else is the one that the verdict kept.
-pub spec fn Corpus.follows(self, earlier: Corpus, branches: [Branch], verdict: Verdict) -> Bool {
+pub spec fn Corpus.follows(
+  self,
+  earlier: Corpus,
+  branches: [Branch],
+  run_time: RunTime,
+  verdict: Verdict,
+) -> Bool {
   every member in @cover.members {
     cover.holds(earlier.cover.members, member.input)
       or (verdict is :kept(kept)
         and member.input.id == kept.input
+        and member.input.run_time == run_time
         and every branch: Branch { member.input.branches.has(branch) == branches.has(branch) })
   }
 }
@@ -154,7 +161,7 @@ pub fn Corpus.report(edit self, branches: [Branch], run_time: RunTime) -> Verdic
     @cover.reaches(branch) == ((old self).cover.reaches(branch) or branches.has(branch))
   }
 
-  claim @follows(old self, branches, result)
+  claim @follows(old self, branches, run_time, result)
   claim @is_told_by(old self, result)
   claim @has_counted(old self, branches, result)
   claim (result is :kept(kept) and kept.new_branches > 0)

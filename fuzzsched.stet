@@ -225,11 +225,11 @@ export fn Scheduler.report(
   }
 
   // An input only becomes favored when the harness is told to save it, and is credited with just
-  // the branches that were reported for it.
+  // the branches and the run time that were reported for it.
   claim if succeeds {
     every at, was in old @targets {
       if at == Int(target) {
-        @targets[at].corpus.follows(was.corpus, branches, result)
+        @targets[at].corpus.follows(was.corpus, branches, run_time, result)
       } else {
         identical(@targets[at], was)
       }
