@@ -18,6 +18,9 @@
 5. Every active target gets its minimum share in each round, however long it has been stalled.
 6. Effort goes where it's likely to pay: to inputs that reach rare branches, and, beyond the
    minimums, never to a target that's more stalled than another active one.
+7. A harness that saves each kept input, and deletes those that are dropped, holds exactly the
+   favored inputs. No id ever names two inputs of one target.
+8. Nothing that a harness passes in makes a call panic, since that would cost it the scheduler.
 
 ## Other rules
 - A target is active once it has a favored input, unless it's paused. An input that reaches no

@@ -72,25 +72,63 @@ of the rounds, and `favored`, `progress` and `target_progress` show how things s
 With 65,900 branches and 1,100 favored inputs, a report of 1,000 branches took 16 to 29 µs, and a
 grant 90 µs. [NOTES.md](NOTES.md) has the finer rules, and the open questions.
 
+## If a call is aborted
+
+A refusal, or an argument that's out of range, changes nothing, and the scheduler carries on. An
+*abort* is different. It happens if a call passes a memory limit that you set with `stet::Limits`,
+or panics, which is proved to take 2^63 reports or grants. If the machine itself runs out of
+memory, the process may end instead.
+
+An abort returns a `CallError`. If its `handles_closed` is true, the scheduler and all that it held
+are gone, and every later call on it returns `HandleClosed`, even `progress`. So you never get an
+answer from one that's half changed. To be able to carry on, keep your own count of trials:
+
+1. Make a new scheduler, whose budget leaves out the trials that were spent and those in open grants.
+2. Add the targets again, and report your saved inputs. Save them under their new ids.
+3. Throw the old grants away. Ids start again, so settling an old one could close a new one.
+
+Coverage survives that, but rarity, stalls and rounds start afresh.
+[hosts/rust/tests/abort.rs](hosts/rust/tests/abort.rs) shows it. The sample harness just stops.
+
 ## What's proved
 
-- A target's favored inputs together reach every branch reported for it, and each reaches one that
-  no other does. An input is credited with just the branches that were reported for it.
-- Trials spent and trials held never add up to more than the budget. Settling returns exactly the
-  unused trials, and a grant can't be settled twice, or for more than it gave.
-- A round only ends when every active target has been granted its minimum share. The next only
-  begins if the budget can pay them all again. No bonus is granted while an active target is owed.
-  A budget that's too small for the first round, or for a target that joins late, leaves shares short.
-- A target only gets more than its minimum if no active target has a lower count of trials since its
-  last discovery. Keeping those counts is only tested.
-- A worker gets a favored input of an active target, and at least one trial, whenever a target is
-  active and a trial is available.
+- **Coverage.** A target's favored inputs together reach every branch reported for it, and each
+  reaches one that no other does. An input is credited with just the branches and the run time that
+  were reported for it, and `favored` lists it once with those, under its own id.
+- **What to save.** An input is kept exactly when it reaches a new branch, or can replace a slower
+  one. It's then favored, under an id that its target has never used. `dropped` lists exactly the
+  inputs that stopped being favored, once each. So if you save what's kept and delete what's
+  dropped, you hold exactly the favored inputs.
+- **Which input.** A grant is for the favored input with the lowest cost by the formula above,
+  worked out exactly, at any size, and a tie goes to the older. So a rare branch is never passed
+  over for an input with only commoner ones, if its own is no slower and has had no more trials.
+  Each report counts once for each of its branches, and an input's trials are those that
+  were run or are held on it. One that's kept for being faster starts with the most that were spent
+  on any input that it replaces.
+- **Budget.** Trials spent and trials held never add up to more than the budget. Settling returns
+  exactly the unused trials, and a grant can't be settled twice, or for more than it gave.
+- **Minimum shares.** A target is active exactly when a branch has been reported for it and you
+  haven't paused it. A round only ends when every active target has been granted its minimum share.
+  The next only begins if the budget can pay them all again, and starts with its whole bonus. No
+  bonus is granted while an active target is owed, and those that are owed take turns. A budget
+  that's too small for the first round, or for a target that joins late, leaves shares short.
+- **Stalls.** A target only gets more than its minimum if no active target is less stalled. Its
+  stall is the trials used in the grants that were settled since it last reached a new branch, and
+  those in its open grants. Nothing but a new branch resets it.
+- **Grants.** A worker gets at least one trial whenever a target is active and a trial is
+  available. It gets as many as `max_grant`, `grant_time`, the budget and what's left of the share
+  or the bonus allow.
+- **Panics.** No call panics, for any arguments that are in range, until a count of reports, grants
+  or rounds passes 2^63 - 1. That assumes that memory doesn't run out.
 
-## What's only tested
+The proofs are about one call at a time, and the calls that return. That calls end isn't proved.
 
-These are compared with a plain model: which input is chosen, and so the reward for rare branches;
-when a faster input replaces a slower one; the list of dropped inputs; that input ids are distinct;
-and the exact size of a grant. The Rust side is tested with up to eight threads.
+## What's only tested, or checked at run time
 
-The proofs are about calls that return. The ranges of arguments, and the library's own sums and
-lookups, are checked at run time. The library takes your word for branches, times and trials used.
+These are compared with a plain model, on small numbers and on huge ones: which inputs are dropped
+when there's a choice, the order of each list, and the counts `new_branches`, `branches_seen` and
+`favored_inputs`. That the choices add up to ten times the time for a branch that's ten times as
+rare is tested on examples. The Rust side is tested with up to eight threads, and with an abort.
+
+The ranges of arguments are checked on every call. The library takes your word for branches, times
+and trials used.
