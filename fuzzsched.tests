@@ -124,6 +124,28 @@ test "a target whose grants always come back unused doesn't hold up the others" 
   }
 }
 
+test "a target whose grants always come back unused doesn't keep the bonus or the last trials" {
+  var scheduler = engagement(57, bonus_per_round: 20)
+  broken = scheduler.add_seeded(5)
+  _ = scheduler.add_seeded(5)
+  var grants = 0
+  while grants < 100 and scheduler.next() is :work(grant) {
+    scheduler.settle(grant.id, if grant.target == broken { 0 } else { grant.trials })
+    grants += 1
+  }
+
+  expect scheduler.next() == :finished
+}
+
+test "an input that kills each worker that's given it doesn't keep the others from their turn" {
+  var scheduler = engagement(100)
+  vault = scheduler.add_seeded(10)
+  _ = scheduler.report(vault, [1], 1ms)
+  deadly = scheduler.take_work()
+  scheduler.settle(deadly.id, 0)
+  expect scheduler.take_work().input != deadly.input
+}
+
 test "trials that are too few for another round lengthen the last one" {
   var scheduler = engagement(17)
   _ = scheduler.add_seeded(6)
