@@ -429,6 +429,17 @@ export fn Scheduler.settle(edit self, grant: GrantId, used: Trials) fails Settle
     }
   }
 
+  // No grant is free. If one left its target or its input where it had been in the line, that could
+  // be handed out for ever, while the rest starved.
+  claim if succeeds and (old @budget).open.get(grant) is some(given) {
+    was = (old @targets)[Int(given.target)]
+    now = @targets[Int(given.target)]
+    now.since_discovery.has_grown(was.since_discovery)
+      and if was.corpus.usage(given.input) is some(earlier) {
+        now.corpus.usage(given.input) is some(later) and later.has_grown(earlier)
+      }
+  }
+
   closed = @budget.settle(grant, used)
   edit served = @targets[Int(closed.target)]
   served.corpus.settle(closed.input, closed.trials, used)

@@ -146,6 +146,29 @@ test "an input that kills each worker that's given it doesn't keep the others fr
   expect scheduler.take_work().input != deadly.input
 }
 
+type Few = Int where 0 <= it <= 3
+
+// For each of a target's inputs, `runs` has the most trials that a worker ever gets through.
+data Sketch { minimum_share: Few, runs: [Few; 2] }
+
+test "an engagement finishes if any input can run" (budget: u8, bonus: Few, sketches: [Sketch; 3]) {
+  var scheduler = engagement(budget, bonus, max_grant: 3)
+  for sketch in sketches {
+    id = scheduler.add_seeded(sketch.minimum_share)
+    _ = scheduler.report(id, [1], 1ms)
+  }
+
+  var grants = 0
+  while grants < 5000 and scheduler.next() is :work(grant) {
+    most = sketches[Int(grant.target)].runs[Int(grant.input) - 1]
+    scheduler.settle(grant.id, min(grant.trials, most))
+    grants += 1
+  }
+
+  can_run = sketches.any(sketch => sketch.runs.any(most => most > 0))
+  expect scheduler.progress().spent == if can_run { budget } else { 0 }
+}
+
 test "trials that are too few for another round lengthen the last one" {
   var scheduler = engagement(17)
   _ = scheduler.add_seeded(6)

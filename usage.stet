@@ -16,6 +16,10 @@ pub data Usage { spent: Trials = 0, held: Trials = 0 } where held <= Int.max_val
 
 pub fn Usage.total(self) -> Trials { @spent + @held }
 
+pub spec fn Usage.has_grown(self, earlier: Usage) -> Bool {
+  @spent > earlier.spent or @spent == Int.max_value()
+}
+
 pub fn Usage.hold(edit self, trials: Trials) {
   proved require @spent + @held + trials <= Int.max_value()
 
