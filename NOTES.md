@@ -21,6 +21,7 @@
 7. A harness that saves each kept input, and deletes those that are dropped, holds exactly the
    favored inputs. No id ever names two inputs of one target.
 8. Nothing that a harness passes in makes a call panic, since that would cost it the scheduler.
+9. A target or an input that can't run never keeps the others from their turn.
 
 ## Other rules
 - A target is active once it has a favored input, unless it's paused. An input that reaches no
@@ -40,4 +41,7 @@
   used trials as coming after it.
 - Reports cost no trials, and are accepted from paused targets and after the budget is spent.
 - A run time under a microsecond counts as one microsecond when trials are shared out.
+- A target that can't run is still handed out, like any stalled one, until it's paused. So if no
+  target that has a share can run, `next` never says that the engagement has finished.
+- With no bonus, a target whose minimum share is 0 gets nothing while the others' fill each round.
 - Grants never expire. One that's settled for more than it gave is refused, and stays open.

@@ -67,6 +67,8 @@ of the rounds, and `favored`, `progress` and `target_progress` show how things s
   round's bonus goes to the target that has had the fewest trials since it last reached a new branch.
 - **Which input.** The favored one with the lowest (trials so far + 1) × run time × reports that
   reached its rarest branch. So a branch that's ten times as rare earns ten times the time.
+- **What can't run.** A grant that's settled with no trials used costs no budget, but counts in full
+  against its input and its target, so the others still get their turn.
 - **How many trials.** At most `max_grant` (1,000), and as many as fit in `grant_time` (a second).
 
 With 65,900 branches and 1,100 favored inputs, a report of 1,000 branches took 16 to 29 µs, and a
@@ -103,7 +105,7 @@ Coverage survives that, but rarity, stalls and rounds start afresh.
   worked out exactly, at any size, and a tie goes to the older. So a rare branch is never passed
   over for an input with only commoner ones, if its own is no slower and has had no more trials.
   Each report counts once for each of its branches, and an input's trials are those that
-  were run or are held on it. One that's kept for being faster starts with the most that were spent
+  are held on it or were charged to it. One that's kept for being faster starts with the most that were spent
   on any input that it replaces.
 - **Budget.** Trials spent and trials held never add up to more than the budget. Settling returns
   exactly the unused trials, and a grant can't be settled twice, or for more than it gave.
@@ -113,8 +115,10 @@ Coverage survives that, but rarity, stalls and rounds start afresh.
   bonus is granted while an active target is owed, and those that are owed take turns. A budget
   that's too small for the first round, or for a target that joins late, leaves shares short.
 - **Stalls.** A target only gets more than its minimum if no active target is less stalled. Its
-  stall is the trials used in the grants that were settled since it last reached a new branch, and
-  those in its open grants. Nothing but a new branch resets it.
+  stall is the trials that were charged to it since it last reached a new branch, and those in its
+  open grants. Nothing but a new branch resets it.
+- **Charges.** Settling a grant charges its target and its input with the trials that were run, or
+  with all of them if none were, so no grant is free. Those counts stop at 2^63 - 1.
 - **Grants.** A worker gets at least one trial whenever a target is active and a trial is
   available. It gets as many as `max_grant`, `grant_time`, the budget and what's left of the share
   or the bonus allow.
@@ -128,7 +132,8 @@ The proofs are about one call at a time, and the calls that return. That calls e
 These are compared with a plain model, on small numbers and on huge ones: which inputs are dropped
 when there's a choice, the order of each list, and the counts `new_branches`, `branches_seen` and
 `favored_inputs`. That the choices add up to ten times the time for a branch that's ten times as
-rare is tested on examples. The Rust side is tested with up to eight threads, and with an abort.
+rare is tested on examples. That an engagement finishes beside work that can't run is tested on
+drawn cases. The Rust side is tested with up to eight threads, and with an abort.
 
 The ranges of arguments are checked on every call. The library takes your word for branches, times
 and trials used.

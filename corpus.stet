@@ -2,7 +2,7 @@
 // so which input deserves the next trials.
 import ./cost { Cost }
 import ./cover { Branch, Cover, Input, InputId, Member, RunTime }
-import ./usage { Count, Trials, Usage }
+import ./usage { Count, Trials, Usage, capped }
 
 // What became of an input that was reported.
 pub type Verdict =
@@ -129,9 +129,9 @@ pub spec fn Corpus.has_counted(
         some(usage) => if verdict is :kept(kept) and id == kept.input {
           usage.held == 0
             and if earlier.lacks_any(branches) {
-              usage.spent == 0
+              usage.charged == 0
             } else {
-              is_most_spent(usage.spent, earlier.standings, kept.dropped)
+              is_most_spent(usage.charged, earlier.standings, kept.dropped)
             }
         } else {
           earlier.usage(id) == usage
@@ -142,8 +142,8 @@ pub spec fn Corpus.has_counted(
 
 spec fn is_most_spent(most: Int, standings: Map<InputId, Standing>, inputs: [InputId]) -> Bool {
   (every id in inputs {
-    standings.get(id) is some(standing) and standing.usage.spent <= most
-  }) and (most == 0 or any id in inputs { standings.get(id)?.usage.spent == most })
+    standings.get(id) is some(standing) and standing.usage.charged <= most
+  }) and (most == 0 or any id in inputs { standings.get(id)?.usage.charged == most })
 }
 
 // An input is worth keeping if it reaches a new branch, or can replace a slower input.
@@ -186,14 +186,14 @@ pub fn Corpus.report(edit self, branches: [Branch], run_time: RunTime) -> Verdic
   // A faster way to do the same thing takes over the trials that were spent on it. Otherwise noise
   // in the timings would keep sending the same ground back to the front of the line.
   @standings[id] = Standing {
-    usage: Usage { spent: if new_branches == 0 { most_spent } else { 0 } },
+    usage: Usage { charged: if new_branches == 0 { most_spent } else { 0 } },
   }
 
   :kept(Kept { input: id, new_branches, dropped })
 }
 
 pub spec fn Corpus.trials_on(self, id: InputId) -> Int {
-  if @usage(id) is some(usage) { usage.spent + usage.held } else { 0 }
+  if @usage(id) is some(usage) { capped(usage.charged + usage.held) } else { 0 }
 }
 
 // What an input would cost if it were judged by one of its branches, and then its age.
@@ -268,10 +268,18 @@ pub fn Corpus.choose(edit self) -> (InputId, RunTime) {
 }
 
 // Trials have been added to one input, if it's still favored, and to no other.
-pub spec fn Corpus.has_added(self, earlier: Corpus, input: InputId, held: Int, spent: Int) -> Bool {
+pub spec fn Corpus.has_added(
+  self,
+  earlier: Corpus,
+  input: InputId,
+  held: Int,
+  charge: Int,
+) -> Bool {
   every id: InputId {
     if id == input and earlier.usage(id) is some(was) {
-      @usage(id) is some(now) and now.held == was.held + held and now.spent == was.spent + spent
+      @usage(id) is some(now)
+        and now.held == was.held + held
+        and now.charged == capped(was.charged + charge)
     } else {
       @usage(id) == earlier.usage(id)
     }
@@ -280,18 +288,18 @@ pub spec fn Corpus.has_added(self, earlier: Corpus, input: InputId, held: Int, s
 
 // Notes that a worker has been given trials on a favored input.
 pub fn Corpus.hold(edit self, input: InputId, trials: Trials) {
-  proved require @cover.favors(input) and @trials_on(input) + trials <= Int.max_value()
-  claim @has_added(old self, input, held: trials, spent: 0)
+  proved require @usage(input) is some(usage) and usage.held + trials <= Int.max_value()
+  claim @has_added(old self, input, held: trials, charge: 0)
 
   @standings[input].usage.hold(trials)
 }
 
 // Notes that a worker has finished with an input, which may have been dropped in the meantime.
-pub fn Corpus.settle(edit self, input: InputId, granted: Trials, used: Trials) {
-  proved require if @usage(input) is some(usage) { used <= granted <= usage.held }
-  claim @has_added(old self, input, held: -granted, spent: used)
+pub fn Corpus.settle(edit self, input: InputId, granted: Trials, charge: Trials) {
+  proved require if @usage(input) is some(usage) { granted <= usage.held }
+  claim @has_added(old self, input, held: -granted, charge)
 
-  if edit @standings.get(input) is some(standing) { standing.usage.settle(granted, used) }
+  if edit @standings.get(input) is some(standing) { standing.usage.settle(granted, charge) }
 }
 
 fn Standing.cost(self, run_time: RunTime) -> Cost { Cost(@usage.total(), run_time, @rarest_hits) }
@@ -322,7 +330,7 @@ fn forget(edit standings: Map<InputId, Standing>, inputs: [InputId]) -> Trials {
   var most_spent: Trials = 0
   for input in inputs {
     standing = standings.swap_remove(input) else panic("a favored input has a standing")
-    most_spent = max(most_spent, standing.usage.spent)
+    most_spent = max(most_spent, standing.usage.charged)
   }
 
   most_spent

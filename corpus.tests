@@ -108,7 +108,7 @@ test "a faster copy of an input doesn't start afresh, but a discovery does" {
   _ = corpus.report([1], 9ms)
   expect corpus.share_out(30) == [30]
   _ = corpus.report([1], 8ms)
-  expect corpus.standings[InputId(2)].usage.spent == 30
+  expect corpus.standings[InputId(2)].usage.charged == 30
   _ = corpus.report([1, 2], 8ms)
-  expect corpus.standings[InputId(3)].usage.spent == 0
+  expect corpus.standings[InputId(3)].usage.charged == 0
 }

@@ -9,7 +9,7 @@ import ./cover { Branch, InputId, RunTime }
 import ./target {
   Target, TargetId, can_pay_minimums, next_in_line, renew_shares, total_minimum, total_owed,
 }
-import ./usage { Trials }
+import ./usage { Trials, capped }
 
 pub type GrantSize = Int where it >= 1
 
@@ -62,7 +62,8 @@ pub data TargetProgress {
   branches_seen: Size,
   favored_inputs: Size,
 
-  // The trials in the grants that have been settled since it last reached a new branch.
+  // The trials used in the grants that have been settled since it last reached a new branch. One
+  // that came back wholly unused counts in full.
   trials_since_discovery: Trials,
 }
 
@@ -130,7 +131,8 @@ pub type Scheduler {
   // **Stalls.** The trials that count as held, for a target or an input, are those of its open
   // grants.
   claim every _, grant in @budget.open {
-    0 <= Int(grant.target) < @targets.size
+    grant.trials >= 1
+      and 0 <= Int(grant.target) < @targets.size
       and @targets[Int(grant.target)].corpus.has_issued(grant.input)
   }
   claim every at, each in @targets { each.since_discovery.held == @budget.held_for(TargetId(at)) }
@@ -140,17 +142,10 @@ pub type Scheduler {
     }
   }
 
-  // No count of spent trials is ahead of the budget's, so none can overflow.
-  claim every each in @targets {
-    each.since_discovery.spent <= @budget.spent and every id: InputId {
-      if each.corpus.usage(id) is some(usage) { usage.spent <= @budget.spent }
-    }
-  }
-
-  // Only a report can end a stall, and only settling a grant adds to its spent trials.
+  // Only a report can end a stall, and only settling a grant adds to what it's charged.
   claim every method except [report, settle] {
     every at, was in old @targets {
-      at < @targets.size and @targets[at].since_discovery.spent == was.since_discovery.spent
+      at < @targets.size and @targets[at].since_discovery.charged == was.since_discovery.charged
     }
   }
 
@@ -254,13 +249,13 @@ export fn Scheduler.report(
   claim if succeeds {
     was = (old @targets)[Int(target)]
     is_discovery = any branch in branches { was.corpus.hits(branch) == 0 }
-    @targets[Int(target)].since_discovery.spent
-      == if is_discovery { 0 } else { was.since_discovery.spent }
+    @targets[Int(target)].since_discovery.charged
+      == if is_discovery { 0 } else { was.since_discovery.charged }
   }
 
   at = @position(target)
   verdict = @targets[at].corpus.report(branches, run_time)
-  if verdict is :kept(kept) and kept.new_branches > 0 { @targets[at].since_discovery.spent = 0 }
+  if verdict is :kept(kept) and kept.new_branches > 0 { @targets[at].since_discovery.charged = 0 }
   verdict
 }
 
@@ -373,7 +368,7 @@ export fn Scheduler.next(edit self) -> Next {
   claim if result is :work(grant) {
     every at, each in was {
       held = if at == Int(grant.target) { grant.trials } else { 0 }
-      @targets[at].corpus.has_added(each.corpus, grant.input, held, spent: 0)
+      @targets[at].corpus.has_added(each.corpus, grant.input, held, charge: 0)
     }
   }
 
@@ -407,7 +402,8 @@ export fn Scheduler.next(edit self) -> Next {
 }
 
 // Closes a grant, of which `used` trials were run, and returns the rest to the budget. Every
-// grant has to be settled, even if its worker has died.
+// grant has to be settled, even if its worker has died. If none were run, its input and its target
+// still lose their place in the line, as if all had been.
 export fn Scheduler.settle(edit self, grant: GrantId, used: Trials) fails SettleError {
   claim never panics
 
@@ -420,12 +416,14 @@ export fn Scheduler.settle(edit self, grant: GrantId, used: Trials) fails Settle
     else => fails and identical(self, old self)
   }
 
-  // **Stalls.** The trials that were run count against the grant's target and input, and no other.
+  // **Stalls.** The trials that were run, or the whole grant if none were, count against its target
+  // and its input, and no other.
   claim if succeeds and (old @budget).open.get(grant) is some(given) {
+    counted = if used > 0 { used } else { given.trials }
     every at, was in old @targets {
-      (held, spent) = if at == Int(given.target) { (-given.trials, used) } else { (0, 0) }
-      @targets[at].corpus.has_added(was.corpus, given.input, held, spent)
-        and @targets[at].since_discovery.spent == was.since_discovery.spent + spent
+      (held, charge) = if at == Int(given.target) { (-given.trials, counted) } else { (0, 0) }
+      @targets[at].corpus.has_added(was.corpus, given.input, held, charge)
+        and @targets[at].since_discovery.charged == capped(was.since_discovery.charged + charge)
     }
   }
 
@@ -441,9 +439,10 @@ export fn Scheduler.settle(edit self, grant: GrantId, used: Trials) fails Settle
   }
 
   closed = @budget.settle(grant, used)
+  charge = if used == 0 { closed.trials } else { used }
   edit served = @targets[Int(closed.target)]
-  served.corpus.settle(closed.input, closed.trials, used)
-  served.since_discovery.settle(closed.trials, used)
+  served.corpus.settle(closed.input, closed.trials, charge)
+  served.since_discovery.settle(closed.trials, charge)
 }
 
 // Lists a target's favored inputs, slowest first. Between them, they reach every branch that has
@@ -491,7 +490,7 @@ export fn Scheduler.target_progress(self, target: TargetId) -> TargetProgress fa
   claim succeeds == (0 <= Int(target) < @targets.size)
   claim if succeeds {
     result.is_active == @targets[Int(target)].is_active()
-      and result.trials_since_discovery == @targets[Int(target)].since_discovery.spent
+      and result.trials_since_discovery == @targets[Int(target)].since_discovery.charged
   }
 
   found = @targets[@position(target)]
@@ -499,7 +498,7 @@ export fn Scheduler.target_progress(self, target: TargetId) -> TargetProgress fa
     is_active: found.is_active(),
     branches_seen: found.corpus.branch_count(),
     favored_inputs: found.corpus.cover.members.size,
-    trials_since_discovery: found.since_discovery.spent,
+    trials_since_discovery: found.since_discovery.charged,
   }
 }
 

@@ -1,7 +1,7 @@
 // One contract, or one entry point, that's being fuzzed, and the rule for whose turn it is.
 import ./corpus { Corpus }
 import ./cover { Branch }
-import ./usage { Trials, Usage }
+import ./usage { Trials, Usage, capped }
 
 // Targets are numbered from 0, in the order that they were added.
 pub type TargetId = distinct Int
@@ -31,7 +31,9 @@ pub spec fn Target.due(self, is_new_round: Bool) -> Int {
   if is_new_round { @minimum_share } else { @owed }
 }
 
-pub spec fn Target.stalled_for(self) -> Int { @since_discovery.spent + @since_discovery.held }
+pub spec fn Target.stalled_for(self) -> Int {
+  capped(@since_discovery.charged + @since_discovery.held)
+}
 
 // Of two active targets, the one with the lower place is served first.
 pub spec fn Target.place(self, is_new_round: Bool) -> (Int, Int) {

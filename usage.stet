@@ -12,23 +12,26 @@ pub fn one_more(count: Int) -> Int {
 }
 
 // Trials that workers still hold count too, or every free worker would be sent to the same place.
-pub data Usage { spent: Trials = 0, held: Trials = 0 } where held <= Int.max_value() - spent
+// What's charged can pass the budget, so it stops at the largest Int, and so does the total.
+pub data Usage { charged: Trials = 0, held: Trials = 0 }
 
-pub fn Usage.total(self) -> Trials { @spent + @held }
+pub spec fn capped(trials: Int) -> Int { min(trials, Int.max_value()) }
 
 pub spec fn Usage.has_grown(self, earlier: Usage) -> Bool {
-  @spent > earlier.spent or @spent == Int.max_value()
+  @charged > earlier.charged or @charged == Int.max_value()
 }
 
+pub fn Usage.total(self) -> Trials { @charged.saturating_add(@held) }
+
 pub fn Usage.hold(edit self, trials: Trials) {
-  proved require @spent + @held + trials <= Int.max_value()
+  proved require @held + trials <= Int.max_value()
 
   @held += trials
 }
 
-pub fn Usage.settle(edit self, granted: Trials, used: Trials) {
-  proved require used <= granted <= @held
+pub fn Usage.settle(edit self, granted: Trials, charge: Trials) {
+  proved require granted <= @held
 
   @held -= granted
-  @spent += used
+  @charged = @charged.saturating_add(charge)
 }

@@ -7,14 +7,14 @@ import ../cover { InputId }
 import ../fuzzsched { Next, Progress, Scheduler, Settings }
 import ../target { TargetId }
 
-data Saved { id: Int, branches: List<u64>, micros: Int, spent: Int = 0 }
+data Saved { id: Int, branches: List<u64>, micros: Int, charged: Int = 0 }
 
 data ModelTarget {
   minimum: Int,
   is_paused: Bool = false,
   reports: List<List<u64>> = [],
   favored: List<Saved> = [],
-  spent_since_discovery: Int = 0,
+  charged_since_discovery: Int = 0,
 }
 
 data Given { grant: Grant, round: Int, is_bonus: Bool, used: Int? = none }
@@ -51,11 +51,11 @@ fn ModelTarget.report(edit self, branches: [u64], micros: Int) -> Verdict {
     if not is_spare(other, all) { continue }
     all.retain(each => each.id != other.id)
     dropped.push(InputId(other.id))
-    if new_branches == 0 { input.spent = max(input.spent, other.spent) }
+    if new_branches == 0 { input.charged = max(input.charged, other.charged) }
   }
 
   @favored = all.filter(each => each.id != input.id) + [input]
-  if new_branches > 0 { @spent_since_discovery = 0 }
+  if new_branches > 0 { @charged_since_discovery = 0 }
   :kept(Kept { input: InputId(input.id), new_branches, dropped })
 }
 
@@ -81,7 +81,7 @@ fn Model.bonus_left(self) -> Int {
 
 fn Model.stall(self, at: Int) -> Int {
   held = @trials_where(given => given.used is none and Int(given.grant.target) == at)
-  @targets[at].spent_since_discovery + held
+  @targets[at].charged_since_discovery + held
 }
 
 fn Model.cost(self, at: Int, input: Saved) -> Integer {
@@ -91,7 +91,7 @@ fn Model.cost(self, at: Int, input: Saved) -> Integer {
       and Int(given.grant.input) == input.id
   )
   rarest = input.branches.map(branch => @targets[at].hits(branch)).sorted()[0]
-  Integer.from_int(input.spent + held).add_int(1).mul_int(max(input.micros, 1)).mul_int(rarest)
+  Integer.from_int(input.charged + held).add_int(1).mul_int(max(input.micros, 1)).mul_int(rarest)
 }
 
 // The favored inputs are oldest first, so a tie goes to the older.
@@ -148,9 +148,10 @@ fn Model.next(edit self) -> Next {
 fn Model.settle(edit self, grant: Grant, used: Int) {
   @history[Int(grant.id) - 1].used = used
   edit served = @targets[Int(grant.target)]
-  served.spent_since_discovery += used
+  charge = if used == 0 { grant.trials } else { used }
+  served.charged_since_discovery += charge
   for edit input in served.favored {
-    if input.id == Int(grant.input) { input.spent += used }
+    if input.id == Int(grant.input) { input.charged += charge }
   }
 }
 
@@ -214,7 +215,7 @@ fn take_step(edit scheduler: Scheduler, edit model: Model, step: Step, offsets: 
   expect scheduler.open_grants() == model.open_grants()
   for at, expected in model.targets {
     found = scheduler.target_progress(TargetId(at))
-    expect found.trials_since_discovery == expected.spent_since_discovery
+    expect found.trials_since_discovery == expected.charged_since_discovery
     expect found.favored_inputs == expected.favored.size
     expect found.is_active == (not expected.is_paused and expected.favored.size > 0)
   }
