@@ -227,6 +227,27 @@ test "a grant can be settled after its input has been dropped" {
   expect scheduler.budget.available == 96 and scheduler.take_work().input == kept.input
 }
 
+test "an input that gets a little faster during each of its grants doesn't keep its turn" {
+  var scheduler = engagement(1000)
+  vault = scheduler.add_seeded(10)
+  _ = scheduler.report(vault, [1], 1ms)
+  steady = InputId(2)
+  var steady_turns = 0
+  for turn in 1..=4 {
+    grant = scheduler.take_work()
+    if grant.input == steady {
+      steady_turns += 1
+      _ = scheduler.report(vault, [1], 1ms)
+    } else {
+      _ = scheduler.report(vault, [0], (1000 - turn) * 1us)
+    }
+
+    scheduler.settle(grant.id, grant.trials)
+  }
+
+  expect steady_turns == 2
+}
+
 test "a paused target gets nothing, and its minimum again as soon as it's resumed" {
   var scheduler = engagement(1000, bonus_per_round: 10)
   _ = scheduler.add_seeded(2)
