@@ -245,6 +245,15 @@ export fn Scheduler.report(
     @targets[Int(target)].corpus.has_counted((old @targets)[Int(target)].corpus, branches, result)
   }
 
+  // Being faster wipes out no trials, whether their grants are open or settled. Otherwise ground
+  // that has just been worked on would go ahead of rarer branches.
+  claim if succeeds and result is :kept(kept) and kept.new_branches == 0 {
+    was = (old @targets)[Int(target)].corpus
+    every id in kept.dropped {
+      @targets[Int(target)].corpus.trials_on(kept.input) >= was.trials_on(id)
+    }
+  }
+
   // **Stalls.** A branch that no earlier report reached ends the stall, and nothing else does.
   claim if succeeds {
     was = (old @targets)[Int(target)]
