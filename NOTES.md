@@ -36,7 +36,8 @@
   back if it's reported again.
 - A branch counts once in a report, however often it's listed. Redundant reports count toward rarity.
 - Only a new branch is a discovery, even a seed's. An input that's kept for being faster doesn't end
-  a stall, and takes over the most trials spent on any input that it replaces.
+  a stall, and takes over the most trials of any input that it replaces. Those that workers hold
+  count in full, even if they're handed back later.
 - Trials that workers hold count toward a stall. A grant that's open at a discovery counts all its
   used trials as coming after it.
 - Reports cost no trials, and are accepted from paused targets and after the budget is spent.

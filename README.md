@@ -105,8 +105,8 @@ Coverage survives that, but rarity, stalls and rounds start afresh.
   worked out exactly, at any size, and a tie goes to the older. So a rare branch is never passed
   over for an input with only commoner ones, if its own is no slower and has had no more trials.
   Each report counts once for each of its branches, and an input's trials are those that
-  are held on it or were charged to it. One that's kept for being faster starts with the most that were spent
-  on any input that it replaces.
+  are held on it or were charged to it. One that's kept for being faster starts with the most
+  that counted against any input that it replaces, held ones included.
 - **Budget.** Trials spent and trials held never add up to more than the budget. Settling returns
   exactly the unused trials, and a grant can't be settled twice, or for more than it gave.
 - **Minimum shares.** A target is active exactly when a branch has been reported for it and you

@@ -131,7 +131,7 @@ pub spec fn Corpus.has_counted(
             and if earlier.lacks_any(branches) {
               usage.charged == 0
             } else {
-              is_most_spent(usage.charged, earlier.standings, kept.dropped)
+              is_most_trials(usage.charged, earlier.standings, kept.dropped)
             }
         } else {
           earlier.usage(id) == usage
@@ -140,10 +140,13 @@ pub spec fn Corpus.has_counted(
     }
 }
 
-spec fn is_most_spent(most: Int, standings: Map<InputId, Standing>, inputs: [InputId]) -> Bool {
+spec fn is_most_trials(most: Int, standings: Map<InputId, Standing>, inputs: [InputId]) -> Bool {
   (every id in inputs {
-    standings.get(id) is some(standing) and standing.usage.charged <= most
-  }) and (most == 0 or any id in inputs { standings.get(id)?.usage.charged == most })
+    standings.get(id) is some(standing) and standing.usage.total() <= most
+  })
+    and (most == 0 or any id in inputs {
+      standings.get(id) is some(standing) and standing.usage.total() == most
+    })
 }
 
 // An input is worth keeping if it reaches a new branch, or can replace a slower input.
@@ -181,12 +184,13 @@ pub fn Corpus.report(edit self, branches: [Branch], run_time: RunTime) -> Verdic
 
   id = InputId(number)
   dropped = @cover.add(Input { id, branches: Set.of(branches), run_time })
-  most_spent = forget(edit @standings, dropped)
+  most_trials = forget(edit @standings, dropped)
 
-  // A faster way to do the same thing takes over the trials that were spent on it. Otherwise noise
-  // in the timings would keep sending the same ground back to the front of the line.
+  // A faster way to do the same thing takes over its trials. Otherwise noise in the timings would
+  // keep sending the same ground back to the front of the line. Those that workers hold are charged
+  // now, since their grants name the dropped input.
   @standings[id] = Standing {
-    usage: Usage { charged: if new_branches == 0 { most_spent } else { 0 } },
+    usage: Usage { charged: if new_branches == 0 { most_trials } else { 0 } },
   }
 
   :kept(Kept { input: id, new_branches, dropped })
@@ -319,21 +323,21 @@ fn rarest_hits(seen: Map<Branch, Sightings>, branches: Set<Branch>) -> Count {
   fewest
 }
 
-// Removes the standings of some inputs, and returns the most trials that were spent on any of them.
+// Removes the standings of some inputs, and returns the most trials that counted against any one.
 fn forget(edit standings: Map<InputId, Standing>, inputs: [InputId]) -> Trials {
   proved require every id in inputs { standings.has(id) and inputs.count_of(id) == 1 }
-  claim is_most_spent(result, old standings, inputs)
+  claim is_most_trials(result, old standings, inputs)
   claim every id: InputId {
     standings.get(id) == if inputs.has(id) { none } else { (old standings).get(id) }
   }
 
-  var most_spent: Trials = 0
+  var most_trials: Trials = 0
   for input in inputs {
     standing = standings.swap_remove(input) else panic("a favored input has a standing")
-    most_spent = max(most_spent, standing.usage.charged)
+    most_trials = max(most_trials, standing.usage.total())
   }
 
-  most_spent
+  most_trials
 }
 
 // Counts one hit on each branch, however often it's listed, and returns how many were new.

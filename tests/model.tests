@@ -38,7 +38,7 @@ fn ModelTarget.slowest_first(self) -> List<Saved> {
   @favored.sorted_by(each => (-each.micros, -each.id))
 }
 
-fn ModelTarget.report(edit self, branches: [u64], micros: Int) -> Verdict {
+fn ModelTarget.report(edit self, branches: [u64], micros: Int, open: [Grant]) -> Verdict {
   new_branches = Set.of(branches).count(branch => @hits(branch) == 0)
   @reports.push(copy branches)
   var input = Saved { id: @reports.size, branches: copy branches, micros }
@@ -51,7 +51,8 @@ fn ModelTarget.report(edit self, branches: [u64], micros: Int) -> Verdict {
     if not is_spare(other, all) { continue }
     all.retain(each => each.id != other.id)
     dropped.push(InputId(other.id))
-    if new_branches == 0 { input.charged = max(input.charged, other.charged) }
+    held = open.sum(grant => if Int(grant.input) == other.id { grant.trials } else { 0 })
+    if new_branches == 0 { input.charged = max(input.charged, other.charged + held) }
   }
 
   @favored = all.filter(each => each.id != input.id) + [input]
@@ -189,7 +190,8 @@ fn take_step(edit scheduler: Scheduler, edit model: Model, step: Step, offsets: 
       at = pick % model.targets.size
       branches = few.map(branch => u64(offsets.branch + branch))
       micros = offsets.micros + time
-      expected = model.targets[at].report(branches, micros)
+      open = model.open_grants().filter(grant => Int(grant.target) == at)
+      expected = model.targets[at].report(branches, micros, open)
       expect scheduler.report(TargetId(at), branches, micros * 1us) == expected
     }
     :next => {
