@@ -1,7 +1,7 @@
 //! Runs the library at sizes well beyond a usual audit's. Add `-- --nocapture` to see the times.
 use harness::Random;
 use std::collections::HashSet;
-use std::time::Instant;
+use std::time::{Duration, Instant};
 use stet_fuzzsched::stet::Micros;
 use stet_fuzzsched::{Next, Scheduler, Settings};
 
@@ -55,6 +55,32 @@ fn one_target_with_65_000_branches() {
     assert_eq!(covered, paths.iter().flatten().collect());
     println!("{} favored inputs reach {} branches", favored.len(), covered.len());
     assert!(favored.len() < 2_000);
+}
+
+/// The median time of a grant, among seeds that share `shared` branches and have one of their own.
+fn grant_time(run_times: &[i64], shared: u64) -> Duration {
+    let mut scheduler = Scheduler::new(&Settings::with_defaults(i64::MAX, 10_000)).unwrap();
+    let target = scheduler.add_target(100).unwrap();
+    for (own, &run_time) in (shared..).zip(run_times) {
+        let branches: Vec<u64> = (0..shared).chain([own]).collect();
+        scheduler.report(target, &branches, Micros(run_time)).unwrap();
+    }
+
+    let mut times = [Duration::ZERO; 101];
+    for time in &mut times {
+        let start = Instant::now();
+        grant_and_settle(&mut scheduler);
+        *time = start.elapsed();
+    }
+    times.sort();
+    times[50]
+}
+
+#[test]
+fn long_paths_do_not_slow_a_grant_down() {
+    let run_times = [100; 1_000];
+    let (short, long) = (grant_time(&run_times, 1), grant_time(&run_times, 1_000));
+    assert!(long < 10 * short, "a grant took {long:?}, and {short:?} with short paths");
 }
 
 #[test]
