@@ -58,7 +58,7 @@ fn one_target_with_65_000_branches() {
 }
 
 /// The median time of a grant, among seeds that share `shared` branches and have one of their own.
-fn grant_time(run_times: &[i64], shared: u64) -> Duration {
+fn grant_time(run_times: &[i64], shared: u64, earlier_grants: u32) -> Duration {
     let mut scheduler = Scheduler::new(&Settings::with_defaults(i64::MAX, 10_000)).unwrap();
     let target = scheduler.add_target(100).unwrap();
     for (own, &run_time) in (shared..).zip(run_times) {
@@ -66,6 +66,7 @@ fn grant_time(run_times: &[i64], shared: u64) -> Duration {
         scheduler.report(target, &branches, Micros(run_time)).unwrap();
     }
 
+    (0..earlier_grants).for_each(|_| grant_and_settle(&mut scheduler));
     let mut times = [Duration::ZERO; 101];
     for time in &mut times {
         let start = Instant::now();
@@ -77,10 +78,23 @@ fn grant_time(run_times: &[i64], shared: u64) -> Duration {
 }
 
 #[test]
-fn long_paths_do_not_slow_a_grant_down() {
-    let run_times = [100; 1_000];
-    let (short, long) = (grant_time(&run_times, 1), grant_time(&run_times, 1_000));
-    assert!(long < 10 * short, "a grant took {long:?}, and {short:?} with short paths");
+fn long_paths_do_not_slow_a_grant_down_however_the_costs_are_ordered() {
+    let mut random = Random(1);
+    let mut slow = Vec::new();
+    for (order, run_times) in [
+        ("equal", vec![100; 1_000]),
+        ("rising", (100..1_100).collect()),
+        ("falling", (100..1_100).rev().collect()),
+        ("random", (0..1_000).map(|_| 100 + random.below(900) as i64).collect()),
+    ] {
+        for earlier_grants in [0, 1_500] {
+            let [short, long] = [1, 1_000].map(|size| grant_time(&run_times, size, earlier_grants));
+            if long > 10 * short {
+                slow.push((order, earlier_grants, short, long));
+            }
+        }
+    }
+    assert_eq!(slow, []);
 }
 
 #[test]
