@@ -71,8 +71,9 @@ of the rounds, and `favored`, `progress` and `target_progress` show how things s
   against its input and its target, so the others still get their turn.
 - **How many trials.** At most `max_grant` (1,000), and as many as fit in `grant_time` (a second).
 
-With 65,900 branches and 1,100 favored inputs, a report of 1,000 branches took 16 to 29 µs, and a
-grant 90 µs. [NOTES.md](NOTES.md) has the finer rules, and the open questions.
+With 65,900 branches and 1,100 favored inputs, a report of 1,000 branches took 9 to 16 µs, and a
+grant 13 µs. Both grow in step with the favored inputs: with 40,000, a grant took 1 ms.
+[NOTES.md](NOTES.md) has the finer rules, and the open questions.
 
 ## If a call is aborted
 

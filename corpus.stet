@@ -25,9 +25,9 @@ pub data Kept {
 // without building a set of its branches, which matters since nearly all reports are redundant.
 type Sightings { hits: Count = 0, last_report: Int = 0 }
 
-// `rarest_hits` is how often the input's rarest branch had been reached when that was last looked
-// up. Hits only grow, so it's never too high.
-type Standing { usage: Usage, rarest_hits: Count = 1 }
+// `rarest` is the input's rarest branch when that was last looked for, and `rarest_hits` is how
+// often it had been reached. Hits only grow, so that's never too high.
+type Standing { usage: Usage, rarest: Branch? = none, rarest_hits: Count = 1 }
 
 pub type Corpus {
   pub readonly cover: Cover,
@@ -44,20 +44,24 @@ pub type Corpus {
   }
   claim every _, sightings in @seen { 1 <= sightings.hits <= sightings.last_report <= @reports }
   claim every id: InputId { @standings.has(id) == @cover.favors(id) }
-  claim are_never_too_high(@standings, @cover.members, @seen)
+  claim standings_fit(@standings, @cover.members, @seen)
   claim every method except [report] {
     identical(@cover, old @cover) and identical(@seen, old @seen) and @reports == old @reports
   }
 
-spec fn are_never_too_high(
+spec fn standings_fit(
   standings: Map<InputId, Standing>,
   members: [Member],
   seen: Map<Branch, Sightings>,
 ) -> Bool {
   every member in members {
-    standings.get(member.input.id) is some(standing)
-      and every branch in member.input.branches { standing.rarest_hits <= hits_in(seen, branch) }
+    standings.get(member.input.id) is some(standing) and standing.fits(member.input.branches, seen)
   }
+}
+
+spec fn Standing.fits(self, branches: Set<Branch>, seen: Map<Branch, Sightings>) -> Bool {
+  (every branch in branches { @rarest_hits <= hits_in(seen, branch) })
+    and if @rarest is some(rarest) { branches.has(rarest) }
 }
 
 spec fn hits_in(seen: Map<Branch, Sightings>, branch: Branch) -> Int {
@@ -193,6 +197,7 @@ pub fn Corpus.report(edit self, branches: [Branch], run_time: RunTime) -> Verdic
     usage: Usage { charged: if new_branches == 0 { most_trials } else { 0 } },
   }
 
+  prove every member in @cover.members { @cover.favors(member.input.id) }
   :kept(Kept { input: id, new_branches, dropped })
 }
 
@@ -242,7 +247,7 @@ pub fn Corpus.choose(edit self) -> (InputId, RunTime) {
   var best = 0, lowest = (Cost { high: i128.max_value(), low: 0 }, 0)
   for at, member in @cover.members {
     invariant every id: InputId { @standings.get(id)?.usage == (old self).usage(id) }
-    invariant are_never_too_high(@standings, @cover.members, @seen)
+    invariant standings_fit(@standings, @cover.members, @seen)
     invariant if at == 0 {
       lowest.0.high == i128.max_value()
     } else {
@@ -262,7 +267,7 @@ pub fn Corpus.choose(edit self) -> (InputId, RunTime) {
 
     // An input that loses on its old count would lose on its new one, so few have to be looked up.
     if (standing.cost(input.run_time), Int(input.id)) > lowest { continue }
-    standing.rarest_hits = rarest_hits(@seen, input.branches)
+    standing.refresh(input.branches, @seen)
     rank = (standing.cost(input.run_time), Int(input.id))
     if rank < lowest { (best, lowest) = (at, rank) }
   }
@@ -308,19 +313,32 @@ pub fn Corpus.settle(edit self, input: InputId, granted: Trials, charge: Trials)
 
 fn Standing.cost(self, run_time: RunTime) -> Cost { Cost(@usage.total(), run_time, @rarest_hits) }
 
-fn rarest_hits(seen: Map<Branch, Sightings>, branches: Set<Branch>) -> Count {
+// Brings `rarest_hits` up to date. That takes one lookup, unless a report has reached the rarest
+// branch since, because no other can have become rarer.
+fn Standing.refresh(edit self, branches: Set<Branch>, seen: Map<Branch, Sightings>) {
   proved require not branches.is_empty() and every branch in branches { seen.has(branch) }
-  claim every branch in branches { result <= hits_in(seen, branch) }
-  claim any branch in branches { result == hits_in(seen, branch) }
+  proved require @fits(branches, seen)
+  claim @fits(branches, seen) and @usage == old @usage
+  claim any branch in branches { @rarest_hits == hits_in(seen, branch) }
 
-  var fewest: Count = Int.max_value()
+  if @rarest is some(rarest) and seen[rarest].hits == @rarest_hits { return }
+  (@rarest, @rarest_hits) = find_rarest(branches, seen)
+}
+
+// Returns the branch that the fewest reports have reached, and how many have.
+fn find_rarest(branches: Set<Branch>, seen: Map<Branch, Sightings>) -> (Branch, Count) {
+  proved require not branches.is_empty() and every branch in branches { seen.has(branch) }
+  claim branches.has(result.0) and result.1 == hits_in(seen, result.0)
+  claim every branch in branches { result.1 <= hits_in(seen, branch) }
+
+  var rarest = branches.key_at(0)
+  var fewest = seen[rarest].hits
   for branch in branches {
-    invariant fewest == Int.max_value() or any each in branches { fewest == hits_in(seen, each) }
-
-    fewest = min(fewest, seen[branch].hits)
+    hits = seen[branch].hits
+    if hits < fewest { (rarest, fewest) = (branch, hits) }
   }
 
-  fewest
+  (rarest, fewest)
 }
 
 // Removes the standings of some inputs, and returns the most trials that counted against any one.
