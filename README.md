@@ -101,7 +101,8 @@ Coverage survives that, but rarity, stalls and rounds start afresh.
 - **What to save.** An input is kept exactly when it reaches a new branch, or can replace a slower
   one. It's then favored, under an id that its target has never used. `dropped` lists exactly the
   inputs that stopped being favored, once each. So if you save what's kept and delete what's
-  dropped, you hold exactly the favored inputs.
+  dropped, you hold exactly the favored inputs. The counts `new_branches`, `branches_seen` and
+  `favored_inputs` are exact.
 - **Which input.** A grant is for the favored input with the lowest cost by the formula above,
   worked out exactly, at any size, and a tie goes to the older. So a rare branch is never passed
   over for an input with only commoner ones, if its own is no slower and has had no more trials.
@@ -131,10 +132,10 @@ The proofs are about one call at a time, and the calls that return. That calls e
 ## What's only tested, or checked at run time
 
 These are compared with a plain model, on small numbers and on huge ones: which inputs are dropped
-when there's a choice, the order of each list, and the counts `new_branches`, `branches_seen` and
-`favored_inputs`. That the choices add up to ten times the time for a branch that's ten times as
-rare is tested on examples. That an engagement finishes beside work that can't run is tested on
-drawn cases. The Rust side is tested with up to eight threads, and with an abort.
+when there's a choice, and the order of each list. That the choices add up to ten times the time for
+a branch that's ten times as rare is tested on examples. That an engagement finishes beside work
+that can't run is tested on drawn cases. The Rust side is tested with up to eight threads, and with
+an abort.
 
 The ranges of arguments are checked on every call. The library takes your word for branches, times
 and trials used.

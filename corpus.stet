@@ -71,6 +71,9 @@ spec fn hits_in(seen: Map<Branch, Sightings>, branch: Branch) -> Int {
 // How many reports have reached a branch.
 pub spec fn Corpus.hits(self, branch: Branch) -> Int { hits_in(@seen, branch) }
 
+// How many branches at least one report has reached.
+pub spec fn Corpus.branches_hit(self) -> Int { @seen.count((_, sightings) => sightings.hits > 0) }
+
 // The trials that count against an input, or none if it isn't favored.
 pub spec fn Corpus.usage(self, id: InputId) -> Usage? { @standings.get(id)?.usage }
 
@@ -173,6 +176,10 @@ pub fn Corpus.report(edit self, branches: [Branch], run_time: RunTime) -> Verdic
   claim @has_counted(old self, branches, result)
   claim (result is :kept(kept) and kept.new_branches > 0)
     == any branch in branches { (old self).hits(branch) == 0 }
+  claim if result is :kept(kept) {
+    kept.new_branches == @branches_hit() - (old self).branches_hit()
+  }
+
   claim (result is :kept(_)) == (old self).would_keep(branches, run_time)
   claim every id: InputId {
     if (old self).has_issued(id) { @has_issued(id) }
@@ -378,6 +385,7 @@ fn count_hits(edit seen: Map<Branch, Sightings>, branches: [Branch], report: Int
     hits_in(seen, branch) == hits_in(old seen, branch) + Int(branches.has(branch))
   }
 
+  claim result == seen.size - (old seen).size
   claim (result == 0) == every branch in branches { (old seen).has(branch) }
 
   known = seen.size

@@ -240,6 +240,12 @@ export fn Scheduler.report(
     (result is :kept(_)) == (old @targets)[Int(target)].corpus.would_keep(branches, run_time)
   }
 
+  claim if succeeds and result is :kept(kept) {
+    kept.new_branches
+      == @targets[Int(target)].corpus.branches_hit()
+        - (old @targets)[Int(target)].corpus.branches_hit()
+  }
+
   // **Rarity.** The counts that inputs are chosen by are kept true.
   claim if succeeds {
     @targets[Int(target)].corpus.has_counted((old @targets)[Int(target)].corpus, branches, result)
@@ -499,6 +505,8 @@ export fn Scheduler.target_progress(self, target: TargetId) -> TargetProgress fa
   claim succeeds == (0 <= Int(target) < @targets.size)
   claim if succeeds {
     result.is_active == @targets[Int(target)].is_active()
+      and result.branches_seen == @targets[Int(target)].corpus.branches_hit()
+      and result.favored_inputs == @targets[Int(target)].corpus.cover.members.size
       and result.trials_since_discovery == @targets[Int(target)].since_discovery.charged
   }
 
