@@ -127,7 +127,7 @@ Coverage survives that, but rarity, stalls and rounds start afresh.
 - **Panics.** No call panics, for any arguments that are in range, until a count of reports, grants
   or rounds passes 2^63 - 1. That assumes that memory doesn't run out.
 
-The proofs are about one call at a time, and the calls that return. That calls end isn't proved.
+The proofs are about one call at a time. Every call is proved to end, but not how soon.
 
 ## What's only tested, or checked at run time
 
@@ -135,7 +135,7 @@ These are compared with a plain model, on small numbers and on huge ones: which 
 when there's a choice, and the order of each list. That the choices add up to ten times the time for
 a branch that's ten times as rare is tested on examples. That an engagement finishes beside work
 that can't run is tested on drawn cases. The Rust side is tested with up to eight threads, and with
-an abort.
+an abort, and it checks that long paths don't slow a grant down.
 
 The ranges of arguments are checked on every call. The library takes your word for branches, times
 and trials used.

@@ -160,6 +160,7 @@ pub type Scheduler {
 
 export fn Scheduler.new(settings: Settings) -> Scheduler {
   claim never panics
+  claim terminates
   claim result.settings == settings and result.budget.available == settings.budget
   claim result.targets.is_empty() and result.budget.open.is_empty()
   claim result.round == 1 and result.bonus_left == settings.bonus_per_round
@@ -171,6 +172,7 @@ export fn Scheduler.new(settings: Settings) -> Scheduler {
 // becomes active when its first input is kept.
 export fn Scheduler.add_target(edit self, minimum_share: Trials) -> TargetId {
   claim never panics
+  claim terminates
   claim @targets[Int(result)].minimum_share == minimum_share
   claim @targets[Int(result)].owed == minimum_share
 
@@ -187,6 +189,7 @@ export fn Scheduler.add_target(edit self, minimum_share: Trials) -> TargetId {
 // Its open grants still have to be settled.
 export fn Scheduler.set_paused(edit self, target: TargetId, is_paused: Bool) fails Refusal {
   claim never panics
+  claim terminates
   claim succeeds == (0 <= Int(target) < (old @targets).size)
   claim if succeeds {
     every at, was in old @targets {
@@ -210,6 +213,7 @@ export fn Scheduler.report(
   run_time: RunTime,
 ) -> Verdict fails Refusal {
   claim never panics except [usage.one_more]
+  claim terminates
 
   claim succeeds == (0 <= Int(target) < (old @targets).size)
   claim if fails { identical(self, old self) }
@@ -277,6 +281,7 @@ export fn Scheduler.report(
 // Gives a free worker an input and a number of trials, which are held until the grant is settled.
 export fn Scheduler.next(edit self) -> Next {
   claim never panics except [usage.one_more]
+  claim terminates
 
   spec was = old @targets
   spec has_trials = old @budget.available > 0
@@ -421,6 +426,7 @@ export fn Scheduler.next(edit self) -> Next {
 // still lose their place in the line, as if all had been.
 export fn Scheduler.settle(edit self, grant: GrantId, used: Trials) fails SettleError {
   claim never panics
+  claim terminates
 
   // **Refunds.** Exactly the unused trials come back, and the grant can't be settled again.
   claim match (old @budget).open.get(grant) {
@@ -464,6 +470,7 @@ export fn Scheduler.settle(edit self, grant: GrantId, used: Trials) fails Settle
 // been reported for it.
 export fn Scheduler.favored(self, target: TargetId) -> List<Favored> fails Refusal {
   claim never panics
+  claim terminates
   claim succeeds == (0 <= Int(target) < @targets.size)
   claim if succeeds {
     every branch: Branch {
@@ -492,6 +499,7 @@ export fn Scheduler.favored(self, target: TargetId) -> List<Favored> fails Refus
 
 export fn Scheduler.progress(self) -> Progress {
   claim never panics
+  claim terminates
   claim result.round == @round
   claim result.available == @budget.available and result.spent == @budget.spent
   claim result.held == @budget.open.values().sum(grant => grant.trials)
@@ -502,6 +510,7 @@ export fn Scheduler.progress(self) -> Progress {
 
 export fn Scheduler.target_progress(self, target: TargetId) -> TargetProgress fails Refusal {
   claim never panics
+  claim terminates
   claim succeeds == (0 <= Int(target) < @targets.size)
   claim if succeeds {
     result.is_active == @targets[Int(target)].is_active()
@@ -522,6 +531,7 @@ export fn Scheduler.target_progress(self, target: TargetId) -> TargetProgress fa
 // Lists the grants that haven't been settled, oldest first, so that a dead worker's can be found.
 export fn Scheduler.open_grants(self) -> List<Grant> {
   claim never panics
+  claim terminates
   claim is_permutation(result, @budget.open.values())
 
   @budget.open.values().sorted_by(grant => Int(grant.id))
