@@ -31,7 +31,7 @@ pub type Budget {
   pub readonly available: Trials,
   pub readonly spent: Trials = 0,
   pub readonly open: Map<GrantId, Grant> = Map(),
-  grants_given: Int = 0,
+  pub readonly grants_given: Int = 0,
 }
   // **Budget.** No trial appears or vanishes.
   claim @available + @open.values().sum(grant => grant.trials) + @spent == @total
@@ -72,6 +72,7 @@ pub spec fn Budget.holds_more(
 
 pub fn Budget.new(total: Trials) -> Budget {
   claim result.total == total and result.available == total and result.open.is_empty()
+  claim result.grants_given == 0
 
   Budget { total, available: total }
 }
@@ -88,7 +89,7 @@ pub fn Budget.grant(edit self, target: TargetId, input: InputId, trials: Trials)
   claim @holds_more(old self, target, input, trials)
 
   // An id is never used again, so a stale one can't settle a later grant.
-  claim Int(result.id) > old @grants_given
+  claim Int(result.id) == @grants_given and @grants_given == old @grants_given + 1
 
   @grants_given = usage.one_more(@grants_given)
   grant = Grant { id: GrantId(@grants_given), target, input, trials }
@@ -101,6 +102,7 @@ pub fn Budget.grant(edit self, target: TargetId, input: InputId, trials: Trials)
 pub fn Budget.settle(edit self, id: GrantId, used: Trials) -> Grant fails SettleError {
   claim succeeds == ((old @open).get(id) is some(grant) and used <= grant.trials)
   claim if fails { identical(self, old self) }
+  claim @grants_given == old @grants_given
   claim if succeeds {
     (old @open).get(id) == result
       and not @open.has(id)

@@ -33,7 +33,7 @@ pub type Corpus {
   pub readonly cover: Cover,
   seen: Map<Branch, Sightings> = Map(),
   standings: Map<InputId, Standing> = Map(),
-  reports: Count = 0,
+  pub readonly reports: Count = 0,
 }
   // **Covering.** The favored inputs reach every branch that has been seen.
   claim every branch: Branch { @seen.has(branch) == @cover.reaches(branch) }
@@ -80,7 +80,7 @@ pub spec fn Corpus.usage(self, id: InputId) -> Usage? { @standings.get(id)?.usag
 pub spec fn Corpus.has_issued(self, id: InputId) -> Bool { Int(id) <= @reports }
 
 pub fn Corpus.new() -> Corpus {
-  claim result.cover.members.is_empty()
+  claim result.cover.members.is_empty() and result.reports == 0
   claim every branch: Branch { result.hits(branch) == 0 }
 
   Corpus { cover: Cover.new() }
@@ -171,6 +171,7 @@ pub fn Corpus.report(edit self, branches: [Branch], run_time: RunTime) -> Verdic
     @cover.reaches(branch) == ((old self).cover.reaches(branch) or branches.has(branch))
   }
 
+  claim @reports == old @reports + 1
   claim @follows(old self, branches, run_time, result)
   claim @is_told_by(old self, result)
   claim @has_counted(old self, branches, result)

@@ -212,7 +212,8 @@ export fn Scheduler.report(
   branches: [Branch],
   run_time: RunTime,
 ) -> Verdict fails Refusal {
-  claim never panics except [usage.one_more]
+  claim never panics except [usage.too_many]
+  claim before usage.too_many(count) { count == (old @targets)[Int(target)].corpus.reports }
   claim terminates
 
   claim succeeds == (0 <= Int(target) < (old @targets).size)
@@ -273,6 +274,12 @@ export fn Scheduler.report(
   }
 
   at = @position(target)
+
+  // If the input is kept, no open grant is for it, since its id hasn't been issued.
+  prove every id: InputId {
+    @targets[at].corpus.has_issued(id) or @budget.held_on(target, id) == 0
+  }
+
   verdict = @targets[at].corpus.report(branches, run_time)
   if verdict is :kept(kept) and kept.new_branches > 0 { @targets[at].since_discovery.charged = 0 }
   verdict
@@ -280,7 +287,8 @@ export fn Scheduler.report(
 
 // Gives a free worker an input and a number of trials, which are held until the grant is settled.
 export fn Scheduler.next(edit self) -> Next {
-  claim never panics except [usage.one_more]
+  claim never panics except [usage.too_many]
+  claim before usage.too_many(count) { count == old @round or count == old @budget.grants_given }
   claim terminates
 
   spec was = old @targets

@@ -7,8 +7,12 @@ pub type Trials = Int where it >= 0
 pub type Count = Int where it >= 0
 
 // No other panic can be reached, and at a call each nanosecond, this one would take 292 years.
-pub fn one_more(count: Int) -> Int {
-  count.checked_add(1) else panic("there have been too many reports or grants to count")
+pub fn one_more(count: Int) -> Int { count.checked_add(1) else too_many(count) }
+
+pub fn too_many(count: Int) -> never {
+  proved require count == Int.max_value()
+
+  panic("there have been too many reports or grants to count")
 }
 
 // Trials that workers still hold count too, or every free worker would be sent to the same place.
