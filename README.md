@@ -35,11 +35,14 @@ fn main() -> Result<(), Box<dyn std::error::Error>> {
     let mut scheduler = Scheduler::new(&Settings::with_defaults(budget, bonus_per_round))?;
     let vault = scheduler.add_target(minimum_share)?;
 
-    // Report each seed, and save it if it's kept.
+    // Report each seed. If it's kept, save it, and delete the inputs that it replaces.
     let mut saved = HashMap::new();
     let (branches, run_time) = ([1, 2, 7], Duration::from_micros(250));
     if let Verdict::Kept(kept) = scheduler.report(vault, &branches, run_time.into())? {
         saved.insert((vault, kept.input), b"deposit 5".to_vec());
+        for dropped in kept.dropped {
+            saved.remove(&(vault, dropped));
+        }
     }
 
     while let Next::Work(grant) = scheduler.next()? {
@@ -105,10 +108,10 @@ Coverage survives that, but rarity, stalls and rounds start afresh.
   `favored_inputs` are exact.
 - **Which input.** A grant is for the favored input with the lowest cost by the formula above,
   worked out exactly, at any size, and a tie goes to the older. So a rare branch is never passed
-  over for an input with only commoner ones, if its own is no slower and has had no more trials.
-  Each report counts once for each of its branches, and an input's trials are those that
-  are held on it or were charged to it. One that's kept for being faster starts with the most
-  that counted against any input that it replaces, held ones included.
+  over for an input with only commoner ones, if its own is no slower and has no more trials counted
+  against it. Each report counts once for each of its branches, and an input's trials are those that
+  are held on it or were charged to it. One that's kept for being faster starts with the most that
+  counted against any input that it replaces, held ones included.
 - **Budget.** Trials spent and trials held never add up to more than the budget. Settling returns
   exactly the unused trials, and a grant can't be settled twice, or for more than it gave.
 - **Minimum shares.** A target is active exactly when a branch has been reported for it and you

@@ -69,7 +69,7 @@ pub fn renew_shares(edit targets: List<Target>) {
 }
 
 // Returns the position of the active target that's served next. Those that are owed trials come
-// first, and take turns, so that a budget too small for them all is still spread among them. After
+// first, and take turns, so that a budget too small for them all is spread a grant at a time. After
 // that it's the least stalled. A tie goes to the older target.
 pub fn next_in_line(targets: [Target]) -> Size {
   require targets.any(target => target.is_active())
