@@ -1,9 +1,9 @@
 // Accounts for every trial of an engagement: each is available, held by a worker, or spent.
 import ./cover { InputId }
 import ./target { TargetId }
-import ./usage { Trials }
+import ./usage { Count, Trials }
 
-// No two grants of one scheduler have the same id.
+// No two grants of one engagement have the same id.
 pub type GrantId = distinct Int
 
 // One worker's job, which is to run up to `trials` altered copies of an input.
@@ -31,12 +31,28 @@ pub type Budget {
   pub readonly available: Trials,
   pub readonly spent: Trials = 0,
   pub readonly open: Map<GrantId, Grant> = Map(),
-  pub readonly grants_given: Int = 0,
+  pub readonly grants_given: Count = 0,
+
+  // The most trials that may be granted until the next save. Before the first, there's no limit.
+  pub readonly allowance: Trials? = none,
 }
   // **Budget.** No trial appears or vanishes.
   claim @available + @open.values().sum(grant => grant.trials) + @spent == @total
   claim every id, grant in @open { grant.id == id and Int(id) <= @grants_given }
   claim every method { @total == old @total and @grants_given >= old @grants_given }
+
+  // **Allowance.** There are trials for all of it, and ids for as many grants as it could make.
+  claim if @allowance is some(left) {
+    left <= @available and @grants_given + left <= Int.max_value()
+  }
+
+// All that a save holds of a budget.
+pub data SavedBudget {
+  spent: Trials,
+  open: Map<GrantId, Grant>,
+  grants_given: Count,
+  allowance: Trials,
+}
 
 // The trials in a target's open grants.
 pub spec fn Budget.held_for(self, target: TargetId) -> Int {
@@ -72,13 +88,31 @@ pub spec fn Budget.holds_more(
 
 pub fn Budget.new(total: Trials) -> Budget {
   claim result.total == total and result.available == total and result.open.is_empty()
-  claim result.grants_given == 0
+  claim result.grants_given == 0 and result.allowance is none
 
   Budget { total, available: total }
 }
 
+// The most trials that a grant could have now.
+pub fn Budget.grantable(self) -> Trials { @allowance else @available }
+
+pub fn Budget.has_ids_for(self, allowance: Trials) -> Bool {
+  allowance <= Int.max_value() - @grants_given
+}
+
+pub fn Budget.allow(edit self, allowance: Trials) {
+  proved require allowance <= @available and @has_ids_for(allowance)
+
+  @allowance = allowance
+}
+
+pub fn Budget.saved(self, allowance: Trials) -> SavedBudget {
+  SavedBudget { spent: @spent, open: @open, grants_given: @grants_given, allowance }
+}
+
 pub fn Budget.grant(edit self, target: TargetId, input: InputId, trials: Trials) -> Grant {
-  require trials <= @available
+  require 1 <= trials <= @grantable()
+  claim @allowance == (old @allowance).map(left => left - trials)
   claim result.target == target and result.input == input and result.trials == trials
   claim @available == old @available - trials and @spent == old @spent
   claim not (old @open).has(result.id) and @open.get(result.id) == result
@@ -94,6 +128,7 @@ pub fn Budget.grant(edit self, target: TargetId, input: InputId, trials: Trials)
   @grants_given = usage.one_more(@grants_given)
   grant = Grant { id: GrantId(@grants_given), target, input, trials }
   @available -= trials
+  if @allowance is some(left) { @allowance = left - trials }
   @open[grant.id] = grant
   grant
 }
@@ -102,7 +137,7 @@ pub fn Budget.grant(edit self, target: TargetId, input: InputId, trials: Trials)
 pub fn Budget.settle(edit self, id: GrantId, used: Trials) -> Grant fails SettleError {
   claim succeeds == ((old @open).get(id) is some(grant) and used <= grant.trials)
   claim if fails { identical(self, old self) }
-  claim @grants_given == old @grants_given
+  claim @grants_given == old @grants_given and @allowance == old @allowance
   claim if succeeds {
     (old @open).get(id) == result
       and not @open.has(id)

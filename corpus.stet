@@ -49,6 +49,10 @@ pub type Corpus {
     identical(@cover, old @cover) and identical(@seen, old @seen) and @reports == old @reports
   }
 
+// All that a save holds of a corpus. The rest can be worked out again.
+pub data SavedCorpus { favored: List<SavedInput>, hits: Map<Branch, Count>, reports: Count }
+pub data SavedInput { input: Input, charged: Trials }
+
 spec fn standings_fit(
   standings: Map<InputId, Standing>,
   members: [Member],
@@ -84,6 +88,17 @@ pub fn Corpus.new() -> Corpus {
   claim every branch: Branch { result.hits(branch) == 0 }
 
   Corpus { cover: Cover.new() }
+}
+
+pub fn Corpus.saved(self) -> SavedCorpus {
+  favored = @cover.members.map(member => SavedInput {
+    input: member.input,
+    charged: @standings[member.input.id].usage.charged,
+  })
+
+  var hits = Map<Branch, Count>()
+  for branch, sightings in @seen { hits[branch] = sightings.hits }
+  SavedCorpus { favored, hits, reports: @reports }
 }
 
 pub fn Corpus.branch_count(self) -> Size { @seen.size }

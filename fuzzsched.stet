@@ -3,11 +3,16 @@
 // A panic would cost the harness its scheduler, in the middle of an engagement.
 must only panic explicitly
 
-import ./budget { Budget, Grant, GrantId, SettleError }
+part saving
+
+import bytes { Bytes }
+import ./budget { Budget, Grant, GrantId, SavedBudget, SettleError }
 import ./corpus { Corpus, Verdict }
 import ./cover { Branch, InputId, RunTime }
+import ./envelope
 import ./target {
-  Target, TargetId, can_pay_minimums, next_in_line, renew_shares, total_minimum, total_owed,
+  SavedTarget, Target, TargetId, can_pay_minimums, next_in_line, renew_shares, total_minimum,
+  total_owed,
 }
 import ./usage { Trials, capped }
 
@@ -38,6 +43,8 @@ pub type Next =
   | no_active_target
   // The whole budget has been spent.
   | finished
+  // There's work, but the allowance is used up. Call `save`, store the bytes, and ask again.
+  | save_first
 
 // Why a call was refused. A refused call changes nothing.
 pub type Refusal = unknown_target(TargetId)
@@ -80,7 +87,7 @@ pub type Scheduler {
   claim @budget.total == @settings.budget
   claim every method { @settings == old @settings }
   claim every method except [add_target] { @targets.size == (old @targets).size }
-  claim every method except [next, settle] { identical(@budget, old @budget) }
+  claim every method except [next, settle, save] { identical(@budget, old @budget) }
 
   // **Minimum share.** Only `next` can end a round, or lower what a target is owed.
   claim every method except [next] {
@@ -293,10 +300,13 @@ export fn Scheduler.next(edit self) -> Next {
 
   spec was = old @targets
   spec has_trials = old @budget.available > 0
+  spec is_allowed = old @budget.allowance != 0
 
-  // A worker is only turned away when there's nothing to give it, and then nothing changes.
+  // A worker is only turned away when there's nothing that it may be given, and then nothing
+  // changes.
   claim match result {
-    :work(_) => has_trials and was.any(each => each.is_active())
+    :work(_) => has_trials and was.any(each => each.is_active()) and is_allowed
+    :save_first => has_trials and was.any(each => each.is_active()) and not is_allowed
     :no_active_target => has_trials and not was.any(each => each.is_active())
     :wait => not has_trials and not @budget.open.is_empty()
     :finished => @budget.spent == @settings.budget
@@ -311,6 +321,14 @@ export fn Scheduler.next(edit self) -> Next {
       and @budget.spent == old @budget.spent
       and not (old @budget).open.has(grant.id)
       and @budget.open.get(grant.id) == grant
+  }
+
+  // **Allowance.** They come out of that too, if there is one.
+  claim if result is :work(grant) {
+    match old @budget.allowance {
+      some(left) => grant.trials <= left and @budget.allowance == left - grant.trials
+      none => @budget.allowance is none
+    }
   }
 
   // **Rarity.** It's for the favored input that has the lowest cost, of an active target.
@@ -357,16 +375,18 @@ export fn Scheduler.next(edit self) -> Next {
     @bonus_left == if is_bonus and bonus > 0 { bonus - grant.trials } else { bonus }
   }
 
-  // A grant is as large as the settings, the budget and what's left of its share or bonus allow.
+  // A grant is as large as the settings, the budget, the allowance and what's left of its share or
+  // bonus allow.
   claim if result is :work(grant) {
     served = was[Int(grant.target)]
     due = served.due(@round != old @round)
     bonus = if @round != old @round { @settings.bonus_per_round } else { old @bonus_left }
     left = if due > 0 { due } else if bonus > 0 { bonus } else { old @budget.available }
+    most = min(old @budget.available, (old @budget.allowance) else Int.max_value())
     any member in served.corpus.cover.members {
       fit = max(@settings.grant_time.micros() / max(member.input.run_time.micros(), 1), 1)
       member.input.id == grant.input
-        and grant.trials == min(min(fit, @settings.max_grant), min(left, old @budget.available))
+        and grant.trials == min(min(fit, @settings.max_grant), min(left, most))
     }
   }
 
@@ -405,6 +425,7 @@ export fn Scheduler.next(edit self) -> Next {
   }
 
   if not @targets.any(each => each.is_active()) { return :no_active_target }
+  if @budget.grantable() == 0 { return :save_first }
   if @can_begin_round() {
     @round = usage.one_more(@round)
     @bonus_left = @settings.bonus_per_round
@@ -414,7 +435,7 @@ export fn Scheduler.next(edit self) -> Next {
   at = next_in_line(@targets)
   edit chosen = @targets[at]
   (input, run_time) = chosen.corpus.choose()
-  var trials = min(@settings.grant_size(run_time), @budget.available)
+  var trials = min(@settings.grant_size(run_time), @budget.grantable())
   if chosen.owed > 0 {
     trials = min(trials, chosen.owed)
     chosen.owed -= trials
@@ -444,6 +465,9 @@ export fn Scheduler.settle(edit self, grant: GrantId, used: Trials) fails Settle
       and @budget.spent == old @budget.spent + used
     else => fails and identical(self, old self)
   }
+
+  // **Allowance.** They don't come back to that.
+  claim @budget.allowance == old @budget.allowance
 
   // **Stalls.** The trials that were run, or the whole grant if none were, count against its target
   // and its input, and no other.

@@ -1,5 +1,5 @@
 // One contract, or one entry point, that's being fuzzed, and the rule for whose turn it is.
-import ./corpus { Corpus }
+import ./corpus { Corpus, SavedCorpus }
 import ./cover { Branch }
 import ./usage { Trials, Usage, capped }
 
@@ -16,6 +16,25 @@ pub data Target {
   // The larger this is, the more stalled the target is.
   since_discovery: Usage = Usage {},
   is_paused: Bool = false,
+}
+
+// All that a save holds of a target. The trials that workers hold are known from the open grants.
+pub data SavedTarget {
+  corpus: SavedCorpus,
+  minimum_share: Trials,
+  owed: Trials,
+  charged_since_discovery: Trials,
+  is_paused: Bool,
+}
+
+pub fn Target.saved(self) -> SavedTarget {
+  SavedTarget {
+    corpus: @corpus.saved(),
+    minimum_share: @minimum_share,
+    owed: @owed,
+    charged_since_discovery: @since_discovery.charged,
+    is_paused: @is_paused,
+  }
 }
 
 pub fn Target.is_active(self) -> Bool {

@@ -95,6 +95,7 @@ fn work(shared: &Mutex<Engagement>) -> Result<()> {
             Next::Work(grant) => grant,
             // After Wait, the workers that hold the last trials will run any that they hand back.
             Next::Wait | Next::NoActiveTarget | Next::Finished => return Ok(()),
+            Next::SaveFirst => unreachable!("this harness never saves"),
         };
         let target = engagement.target(grant.target);
         let (contract, input) = (target.contract, target.saved[&grant.input].clone());
