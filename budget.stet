@@ -110,6 +110,26 @@ pub fn Budget.saved(self, allowance: Trials) -> SavedBudget {
   SavedBudget { spent: @spent, open: @open, grants_given: @grants_given, allowance }
 }
 
+// Returns none unless a budget of this size could have been saved as this.
+pub fn Budget.restore(total: Trials, saved: SavedBudget) -> Budget? {
+  SavedBudget { spent, open, grants_given, allowance } = saved
+  if not open.all((id, grant) => grant.id == id and Int(id) <= grants_given) { return none }
+  available = i128(total) - spent - open.values().sum(grant => i128(grant.trials))
+  if allowance > available or allowance > Int.max_value() - grants_given { return none }
+  Budget { total, available: Int(available), spent, open, grants_given, allowance }
+}
+
+// Gives up the allowance, of which `used` trials may have been run under grants that are lost. Each
+// of its trials could have been a grant, even one that wasn't run, so that many ids are skipped.
+pub fn Budget.write_off(edit self, used: Trials) {
+  proved require @allowance is some(left) and used <= left
+
+  @grants_given += @grantable()
+  @available -= used
+  @spent += used
+  @allowance = 0
+}
+
 pub fn Budget.grant(edit self, target: TargetId, input: InputId, trials: Trials) -> Grant {
   require 1 <= trials <= @grantable()
   claim @allowance == (old @allowance).map(left => left - trials)

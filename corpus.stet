@@ -101,6 +101,29 @@ pub fn Corpus.saved(self) -> SavedCorpus {
   SavedCorpus { favored, hits, reports: @reports }
 }
 
+// Returns none unless a corpus could have been saved as this. No trials are held on its inputs.
+pub fn Corpus.restore(saved: SavedCorpus) -> Corpus? {
+  reports = saved.reports
+  if reports > usage.max_saved_count { return none }
+  if not saved.hits.all((_, hits) => 1 <= hits <= reports) { return none }
+  if not saved.favored.all(each => Int(each.input.id) <= reports) { return none }
+  restored = try Cover.restore(saved.favored.map(each => each.input))
+  if not restored.reaches_just(Set.of(saved.hits.keys())) { return none }
+
+  var seen = Map<Branch, Sightings>()
+  for branch, hits in saved.hits { seen[branch] = Sightings { hits, last_report: reports } }
+
+  // The rarest branches are found now, so that the first grant is as fast as any other.
+  var standings = Map<InputId, Standing>()
+  for each in saved.favored {
+    var standing = Standing { usage: Usage { charged: each.charged } }
+    standing.refresh(each.input.branches, seen)
+    standings[each.input.id] = standing
+  }
+
+  Corpus { cover: restored, seen, standings, reports }
+}
+
 pub fn Corpus.branch_count(self) -> Size { @seen.size }
 
 // Each favored input was favored before, or else is the one that the verdict kept.
@@ -318,12 +341,13 @@ pub spec fn Corpus.has_added(
   }
 }
 
-// Notes that a worker has been given trials on a favored input.
+// Notes that a worker holds trials on an input. After a resume, it may be one that has been
+// dropped.
 pub fn Corpus.hold(edit self, input: InputId, trials: Trials) {
-  proved require @usage(input) is some(usage) and usage.held + trials <= Int.max_value()
+  proved require if @usage(input) is some(usage) { usage.held + trials <= Int.max_value() }
   claim @has_added(old self, input, held: trials, charge: 0)
 
-  @standings[input].usage.hold(trials)
+  if edit @standings.get(input) is some(standing) { standing.usage.hold(trials) }
 }
 
 // Notes that a worker has finished with an input, which may have been dropped in the meantime.

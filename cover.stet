@@ -83,6 +83,29 @@ pub fn Cover.new() -> Cover {
   Cover {}
 }
 
+// Returns none unless these could be a cover's inputs, in its order.
+pub fn Cover.restore(take inputs: List<Input>) -> Cover? {
+  var holders = Map<Branch, Int>(), ids = Set<InputId>(), members = List<Member>()
+  for input in take inputs {
+    if input.branches.is_empty() or ids.has(input.id) { return none }
+    if members.last() is some(last) and last.input.run_time < input.run_time { return none }
+    ids.add(input.id)
+    count_in(edit holders, input.branches)
+    members.push(Member { witness: input.branches.key_at(0), input })
+  }
+
+  for edit member in members { member.witness = try find_witness(member, holders) }
+  Cover { members, holders }
+}
+
+// Says whether the members reach these branches, and no others.
+pub fn Cover.reaches_just(self, branches: Set<Branch>) -> Bool {
+  claim result == every branch: Branch { @reaches(branch) == branches.has(branch) }
+
+  branches.all(branch => (@holders.get(branch) else 0) > 0)
+    and @holders.all((branch, count) => count == 0 or branches.has(branch))
+}
+
 // Says whether an input could take the place of a member that's slower than it is.
 pub fn Cover.can_speed_up(self, run_time: RunTime, reaches: fn(Branch) -> Bool) -> Bool {
   claim every branches: List<Branch> {

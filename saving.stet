@@ -20,6 +20,25 @@ SaveError is Shown {
   }
 }
 
+// Why a save wasn't resumed.
+pub type ResumeError =
+  // The bytes aren't a whole save, as it was written.
+  | damaged
+  // It's in this version of the format, which only a later release can read.
+  | newer_format(u32)
+  // The count of trials is below 0, or above the save's allowance, after any cut.
+  | bad_count(count: Int, allowance: Trials)
+
+ResumeError is Shown {
+  fn text(self) -> Text {
+    match self {
+      :damaged => "the save is damaged"
+      :newer_format(version) => "the save is in a newer format, version {version}"
+      :bad_count(count, allowance) => "the count has to be from 0 to {allowance}, and not {count}"
+    }
+  }
+}
+
 // The body of a save. Any change to it, or to a type in it, needs a new `envelope.current_version`.
 data Saved is Bytes {
   settings: Settings,
@@ -43,6 +62,23 @@ export fn Scheduler.save(edit self, allowance: Int) -> List<u8> fails SaveError 
   wrapped
 }
 
+// Returns the scheduler as it stood at a save, which has to be the latest. The save's allowance
+// counts as spent, or just `trials_run`, if you know how many were run under grants given after the
+// save. Grants that were open at the save are open again. Save again before you ask for work.
+export fn Scheduler.resume(save: [u8], trials_run: Int?) -> Scheduler fails ResumeError {
+  contents = envelope.unwrap(save) else fail :damaged
+  if contents.version > envelope.current_version { fail :newer_format(contents.version) }
+  if contents.version != envelope.current_version { fail :damaged }
+  saved = bytes.try_decode<Saved>(contents.body) else fail :damaged
+  var scheduler = Scheduler.restore(saved) else fail :damaged
+
+  allowance = saved.budget.allowance
+  used = trials_run else allowance
+  if not 0 <= used <= allowance { fail :bad_count(used, allowance) }
+  scheduler.budget.write_off(used)
+  scheduler
+}
+
 fn Scheduler.saved(self, allowance: Trials) -> Saved {
   Saved {
     settings: @settings,
@@ -50,5 +86,33 @@ fn Scheduler.saved(self, allowance: Trials) -> Saved {
     targets: @targets.map(each => each.saved()),
     round: @round,
     bonus_left: @bonus_left,
+  }
+}
+
+// Anyone can forge a checksum, so this returns none if the result would break a rule.
+fn Scheduler.restore(saved: Saved) -> Scheduler? {
+  settings = saved.settings
+  if not 1 <= saved.round <= usage.max_saved_count { return none }
+  if saved.bonus_left > settings.bonus_per_round { return none }
+  if saved.budget.allowance > max_allowance { return none }
+  restored = try Budget.restore(settings.budget, saved.budget)
+
+  var targets = List<Target>()
+  for each in saved.targets { targets.push(try Target.restore(each)) }
+
+  for grant in restored.open.values() {
+    if not 1 <= grant.trials <= settings.max_grant { return none }
+    edit served = try targets.get(Int(grant.target))
+    if Int(grant.input) > served.corpus.reports { return none }
+    served.corpus.hold(grant.input, grant.trials)
+    served.since_discovery.hold(grant.trials)
+  }
+
+  Scheduler {
+    settings,
+    budget: restored,
+    targets,
+    round: saved.round,
+    bonus_left: saved.bonus_left,
   }
 }

@@ -37,6 +37,18 @@ pub fn Target.saved(self) -> SavedTarget {
   }
 }
 
+// Returns none unless a target could have been saved as this. No trials are held for it.
+pub fn Target.restore(saved: SavedTarget) -> Target? {
+  if saved.owed > saved.minimum_share { return none }
+  Target {
+    corpus: try Corpus.restore(saved.corpus),
+    minimum_share: saved.minimum_share,
+    owed: saved.owed,
+    since_discovery: Usage { charged: saved.charged_since_discovery },
+    is_paused: saved.is_paused,
+  }
+}
+
 pub fn Target.is_active(self) -> Bool {
   // The claims on minimum shares call this too, so it has its own, in the harness's terms.
   claim result == (not @is_paused and any branch: Branch { @corpus.hits(branch) > 0 })

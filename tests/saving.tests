@@ -1,5 +1,6 @@
 // Saves and resumes engagements, through the calls that a harness has.
 import ../budget { Grant, GrantId }
+import ../corpus { Kept }
 import ../cover { InputId }
 import ../fuzzsched { Progress, Scheduler, Settings }
 import ../target { TargetId }
@@ -32,6 +33,48 @@ fn round_one(available: Size, held: Size, spent: Size) -> Progress {
   Progress { round: 1, available, held, spent }
 }
 
+fn Scheduler.take_work(edit self) -> Grant {
+  :work(given) = @next() else panic("there should be work")
+  given
+}
+
+// Returns a scheduler that has just been saved with a grant open, and the save.
+fn planned_stop() -> (Scheduler, List<u8>) {
+  var scheduler = two_targets()
+  expect scheduler.next() == :work(grant(1, a, 50))
+  expect scheduler.next() == :work(grant(2, b, 50))
+  scheduler.settle(GrantId(1), 50)
+  save = scheduler.save(0)
+  (scheduler, save)
+}
+
+test "a planned stop loses nothing" {
+  (original, save) = planned_stop()
+  var scheduler = if each(false, true) { Scheduler.resume(save, none) } else { original }
+  expect scheduler.progress() == round_one(900, 50, 50)
+  expect scheduler.open_grants() == [grant(2, b, 50)]
+  expect scheduler.next() == :save_first
+
+  _ = scheduler.save(500)
+  expect scheduler.next() == :work(grant(3, a, 100))
+  scheduler.settle(GrantId(2), 50)
+}
+
+test "what was learned is kept" {
+  var original = two_targets()
+  expect original.report(a, [2], 100us)
+    == :kept(Kept { input: InputId(2), new_branches: 1, dropped: [] })
+  expect original.report(a, [1], 100us) == :redundant
+  original.set_paused(b, true)
+
+  var scheduler = Scheduler.resume(original.save(0), none)
+  _ = scheduler.save(500)
+  expect scheduler.next() == :work(grant(1, a, 50, input: 2))
+  expect scheduler.next() == :work(grant(2, a, 100, input: 1))
+  expect scheduler.report(a, [2], 100us) == :redundant
+  expect not scheduler.target_progress(b).is_active
+}
+
 test "the allowance runs out" {
   var scheduler = two_targets()
   _ = scheduler.save(130)
@@ -56,10 +99,85 @@ test "the allowance runs out" {
 test "an allowance is cut to the trials that are available" {
   var scheduler = one_grant_budget()
   expect scheduler.next() == :work(grant(1, a, 100))
-  _ = scheduler.save(each(500, 1_000_000_000_000))
+  save = scheduler.save(each(500, 1_000_000_000_000))
   expect scheduler.next() == :wait
   scheduler.settle(GrantId(1), 40)
   expect scheduler.next() == :save_first
+
+  expect Scheduler.resume(save, 1) fails :bad_count(1, 0)
+  var resumed = Scheduler.resume(save, none)
+  expect resumed.progress() == round_one(0, 100, 0)
+  resumed.settle(GrantId(1), 40)
+  expect resumed.progress().available == 60
+}
+
+test "a crash costs the allowance, or the trials that are known to have run" {
+  var lost = two_targets()
+  save = lost.save(130)
+  for _ in 0..3 { _ = lost.take_work() }
+
+  var scheduler = Scheduler.resume(save, none)
+  expect scheduler.progress() == round_one(870, 0, 130)
+  for target in [a, b] {
+    expect scheduler.target_progress(target).trials_since_discovery == 0
+  }
+
+  expect scheduler.next() == :save_first
+
+  _ = scheduler.save(500)
+  expect scheduler.next() == :work(grant(131, a, 50))
+  expect scheduler.settle(GrantId(1), 0) fails :not_open(_)
+
+  expect Scheduler.resume(save, 40).progress() == round_one(960, 0, 40)
+  expect Scheduler.resume(save, each(-1, 131)) fails :bad_count(_, 130)
+}
+
+test "the ids of lost grants aren't given again, even if none of them was run" {
+  var scheduler = seeded(Settings { budget: 10, bonus_per_round: 0, max_grant: 1 }, [1])
+  save = scheduler.save(5)
+  for _ in 0..5 { scheduler.settle(scheduler.take_work().id, 0) }
+
+  scheduler = Scheduler.resume(save, 0)
+  _ = scheduler.save(5)
+  expect scheduler.next() == :work(grant(6, a, 1))
+}
+
+test "crash after crash" {
+  var scheduler = two_targets(), lives = List<Int>(), ids = Set<GrantId>()
+  for _ in 0..4 {
+    save = scheduler.save(300)
+    var run = 0
+    while scheduler.next() is :work(given) {
+      expect not ids.has(given.id)
+      ids.add(given.id)
+      scheduler.settle(given.id, given.trials)
+      run += given.trials
+    }
+
+    lives.push(run)
+    scheduler = Scheduler.resume(save, none)
+  }
+
+  expect lives == [300, 300, 300, 100]
+  expect scheduler.next() == :finished and scheduler.progress().spent == 1000
+}
+
+test "a save that's cut short, lengthened or changed is refused as damaged" {
+  (_, save) = planned_stop()
+  for size in 0..save.size { expect Scheduler.resume(save[..size], none) fails :damaged }
+  for byte in 0..256 {
+    expect Scheduler.resume(save + [u8(byte)], none) fails :damaged
+  }
+
+  for at in 0..save.size {
+    for flipped in 1..256 {
+      var changed = copy save
+      changed[at] ^= u8(flipped)
+      expect Scheduler.resume(changed, none) fails :damaged
+    }
+  }
+
+  expect Scheduler.resume(save, none).progress() == round_one(900, 50, 50)
 }
 
 test "an allowance replaces the one before it" {
