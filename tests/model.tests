@@ -24,6 +24,11 @@ data Model {
   targets: List<ModelTarget> = [],
   history: List<Given> = [],
   round: Int = 1,
+  allowance: Int? = none,
+
+  // What crashes have cost.
+  lost_trials: Int = 0,
+  lost_ids: Int = 0,
 }
 
 fn is_spare(input: Saved, all: [Saved]) -> Bool {
@@ -66,7 +71,7 @@ fn Model.trials_where(self, matches: fn(Given) -> Bool) -> Int {
 
 fn Model.progress(self) -> Progress {
   held = @trials_where(given => given.used is none)
-  spent = @history.sum(given => given.used else 0)
+  spent = @history.sum(given => given.used else 0) + @lost_trials
   Progress { round: @round, available: @settings.budget - held - spent, held, spent }
 }
 
@@ -115,6 +120,7 @@ fn Model.next(edit self) -> Next {
     .filled_by(@targets.size, at => at)
     .filter(at => not @targets[at].is_paused and @targets[at].favored.size > 0)
   if active.is_empty() { return :no_active_target }
+  if @allowance == 0 { return :save_first }
 
   is_round_done = @bonus_left() <= 0 and active.all(at => @owed(at) <= 0)
   if is_round_done and active.sum(at => @targets[at].minimum) <= now.available { @round += 1 }
@@ -134,20 +140,25 @@ fn Model.next(edit self) -> Next {
   var limits: List<Int> = [now.available, @settings.max_grant, fit_in_time]
   if not is_bonus { limits.push(@owed(first)) }
   if is_bonus and @bonus_left() > 0 { limits.push(@bonus_left()) }
+  if @allowance is some(left) { limits.push(left) }
 
   grant = Grant {
-    id: GrantId(@history.size + 1),
+    id: GrantId(@history.size + @lost_ids + 1),
     target: TargetId(first),
     input: InputId(input.id),
     trials: limits.sorted()[0],
   }
 
+  if @allowance is some(left) { @allowance = left - grant.trials }
   @history.push(Given { grant, round: @round, is_bonus })
   :work(grant)
 }
 
 fn Model.settle(edit self, grant: Grant, used: Int) {
-  @history[Int(grant.id) - 1].used = used
+  for edit given in @history {
+    if given.grant.id == grant.id { given.used = used }
+  }
+
   edit served = @targets[Int(grant.target)]
   charge = if used == 0 { grant.trials } else { used }
   served.charged_since_discovery += charge
@@ -213,6 +224,10 @@ fn take_step(edit scheduler: Scheduler, edit model: Model, step: Step, offsets: 
     }
   }
 
+  expect_same_progress(scheduler, model)
+}
+
+fn expect_same_progress(scheduler: Scheduler, model: Model) {
   expect scheduler.progress() == model.progress()
   expect scheduler.open_grants() == model.open_grants()
   for at, expected in model.targets {
@@ -251,18 +266,22 @@ test "any calls get the model's answers" (budget: u8, bonus: Few, steps: List<St
   expect_same_inputs(scheduler, model)
 }
 
+fn random_step(edit rng: random.Rng) -> Step {
+  match rng.below(100) {
+    0 => :add_target(rng.below(8))
+    1..=4 => :set_paused(rng.below(8), rng.below(4) == 0)
+    5..=29 => :report(rng.below(8), List.filled_by(rng.below(5), _ => rng.below(8)), rng.below(8))
+    30..=54 => :next
+    else => :settle(rng.below(8), rng.below(5))
+  }
+}
+
 // Generated lists are short, and seldom get through many rounds or to the end of the budget.
 fn run_engagement(edit rng: random.Rng, settings: Settings, offsets: Offsets) {
   var (scheduler, model) = start(settings, offsets)
   for count in 0..5000 {
     if model.progress().spent == model.settings.budget { break }
-    step: Step = match rng.below(100) {
-      0 => :add_target(rng.below(8))
-      1..=4 => :set_paused(rng.below(8), rng.below(4) == 0)
-      5..=29 => :report(rng.below(8), List.filled_by(rng.below(5), _ => rng.below(8)), rng.below(8))
-      30..=54 => :next
-      else => :settle(rng.below(8), rng.below(5))
-    }
+    step = random_step(edit rng)
 
     // The branches drift, so that discoveries keep coming.
     take_step(edit scheduler, edit model, step, Offsets { ..offsets, branch: count / 50 })
@@ -289,4 +308,65 @@ test "an engagement with huge trial counts or run times gets the model's answers
   }
 
   run_engagement(edit rng, settings, Offsets { trials, micros })
+}
+
+// A save, and the model as it stood then.
+data Stored { save: List<u8>, model: Model }
+
+fn store(edit scheduler: Scheduler, edit model: Model, allowance: Int) -> Stored {
+  model.allowance = min(allowance, model.progress().available)
+  save = scheduler.save(allowance)
+  expect_same_progress(scheduler, model)
+  Stored { save, model }
+}
+
+fn Stored.resume(self, trials_run: Int?) -> (Scheduler, Model) {
+  var model = copy @model
+  allowance = model.allowance else panic("it has been saved")
+  model.lost_trials += trials_run else allowance
+  model.lost_ids += allowance
+  model.allowance = 0
+
+  scheduler = Scheduler.resume(@save, trials_run)
+  expect_same_progress(scheduler, model)
+  expect_same_inputs(scheduler, model)
+  (scheduler, model)
+}
+
+test "an engagement that's saved, stopped and crashed gets the model's answers" {
+  var rng = random.new(each(0..20))
+  var (scheduler, model) = start(small_settings(250 + rng.below(100), rng.below(8)), Offsets {})
+  var stored = store(edit scheduler, edit model, 0)
+  for count in 0..5000 {
+    if model.progress().spent == model.settings.budget { break }
+    match rng.below(100) {
+      0..=7 => stored = store(edit scheduler, edit model, rng.below(20))
+      8 => (scheduler, model) = stored.resume(none)
+      9 => (scheduler, model) = stored.resume(rng.below((stored.model.allowance else 0) + 1))
+      10..=12 => {
+        stored = store(edit scheduler, edit model, 0)
+        (scheduler, model) = stored.resume(none)
+      }
+      else =>
+        take_step(edit scheduler, edit model, random_step(edit rng), Offsets { branch: count / 50 })
+    }
+  }
+
+  expect model.round > 1 and model.lost_trials > 0 and scheduler.next() == :finished
+}
+
+test "after a planned stop, any calls get the model's answers" (
+  budget: u8,
+  bonus: Few,
+  is_huge: Bool,
+  lives: List<List<Step>>,
+) {
+  huge = if is_huge { 1 << 55 } else { 0 }
+  offsets = Offsets { branch: huge, trials: huge, micros: huge }
+  var (scheduler, model) = start(small_settings(huge + budget, bonus), offsets)
+  for steps in lives {
+    for step in steps { take_step(edit scheduler, edit model, step, offsets) }
+    (scheduler, model) = store(edit scheduler, edit model, 0).resume(none)
+    _ = store(edit scheduler, edit model, 1000)
+  }
 }
