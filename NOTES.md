@@ -5,9 +5,6 @@
   million crashes with an allowance of a trillion use up all 2^63. A save whose allowance is more
   than the ids that are left is refused, though it's in range, since rules 8 and 10 outrank that. A
   smaller one still works. The alternative is to cut the allowance silently.
-- **How high may a save's counts be?** One with over 2^62 rounds, or reports of one target, is
-  refused as damaged. A real one would take 146 years at a call each nanosecond, and a forged one
-  could make the next call panic. The alternative is for `report` and `next` to refuse at 2^63.
 
 ## Rules that must always hold
 1. No branch is lost: a target's favored inputs together reach every branch reported for it.
@@ -59,6 +56,7 @@
 - Grants never expire. One that's settled for more than it gave is refused, and stays open.
 - The allowance shortens a grant, but not a share or a bonus, and has no say in when a round begins.
 - A resume skips an id for each trial of the allowance, even if it's told that fewer were run.
+- A target that has had 2^63 - 1 reports, as a forged save could say, is refused any more.
 - Damage is looked for first, then a newer format, then a bad count. So a save whose version has been
   changed is damaged, and so is one that passes its checksum but breaks a rule.
 - The sample harness also saves at each finding and at the end. When it resumes, it settles in full

@@ -43,7 +43,7 @@ pub type Budget {
 
   // **Allowance.** There are trials for all of it, and ids for as many grants as it could make.
   claim if @allowance is some(left) {
-    left <= @available and @grants_given + left <= Int.max_value()
+    left <= @available and @grants_given + left < Int.max_value()
   }
 
 // All that a save holds of a budget.
@@ -96,8 +96,9 @@ pub fn Budget.new(total: Trials) -> Budget {
 // The most trials that a grant could have now.
 pub fn Budget.grantable(self) -> Trials { @allowance else @available }
 
+// The last id is kept back, since the round's number can be one more than the grants given.
 pub fn Budget.has_ids_for(self, allowance: Trials) -> Bool {
-  allowance <= Int.max_value() - @grants_given
+  allowance < Int.max_value() - @grants_given
 }
 
 pub fn Budget.allow(edit self, allowance: Trials) {
@@ -115,7 +116,7 @@ pub fn Budget.restore(total: Trials, saved: SavedBudget) -> Budget? {
   SavedBudget { spent, open, grants_given, allowance } = saved
   if not open.all((id, grant) => grant.id == id and Int(id) <= grants_given) { return none }
   available = i128(total) - spent - open.values().sum(grant => i128(grant.trials))
-  if allowance > available or allowance > Int.max_value() - grants_given { return none }
+  if allowance > available or allowance >= Int.max_value() - grants_given { return none }
   Budget { total, available: Int(available), spent, open, grants_given, allowance }
 }
 

@@ -104,7 +104,6 @@ pub fn Corpus.saved(self) -> SavedCorpus {
 // Returns none unless a corpus could have been saved as this. No trials are held on its inputs.
 pub fn Corpus.restore(saved: SavedCorpus) -> Corpus? {
   reports = saved.reports
-  if reports > usage.max_saved_count { return none }
   if not saved.hits.all((_, hits) => 1 <= hits <= reports) { return none }
   if not saved.favored.all(each => Int(each.input.id) <= reports) { return none }
   restored = try Cover.restore(saved.favored.map(each => each.input))

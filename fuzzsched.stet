@@ -47,12 +47,16 @@ pub type Next =
   | save_first
 
 // Why a call was refused. A refused call changes nothing.
-pub type Refusal = unknown_target(TargetId)
+pub type Refusal =
+  | unknown_target(TargetId)
+  // The target has had 2^63 - 1 reports, which takes centuries or a forged save.
+  | too_many_reports
 
 Refusal is Shown {
   fn text(self) -> Text {
     match self {
       :unknown_target(id) => "there's no target {Int(id)}"
+      :too_many_reports => "the target has had too many reports to count"
     }
   }
 }
@@ -88,6 +92,9 @@ pub type Scheduler {
   claim every method { @settings == old @settings }
   claim every method except [add_target] { @targets.size == (old @targets).size }
   claim every method except [next, settle, save] { identical(@budget, old @budget) }
+
+  // No round is without a grant, so the ids that a save sets aside keep rounds in range too.
+  claim 1 <= @round <= @budget.grants_given + 1
 
   // **Minimum share.** Only `next` can end a round, or lower what a target is owed.
   claim every method except [next] {
@@ -219,11 +226,13 @@ export fn Scheduler.report(
   branches: [Branch],
   run_time: RunTime,
 ) -> Verdict fails Refusal {
-  claim never panics except [usage.too_many]
-  claim before usage.too_many(count) { count == (old @targets)[Int(target)].corpus.reports }
+  claim never panics
   claim terminates
 
-  claim succeeds == (0 <= Int(target) < (old @targets).size)
+  claim succeeds
+    == (0 <= Int(target) < (old @targets).size
+      and (old @targets)[Int(target)].corpus.reports < Int.max_value())
+
   claim if fails { identical(self, old self) }
 
   // **Covering.** Each branch that's reported is reached by a favored input.
@@ -281,6 +290,7 @@ export fn Scheduler.report(
   }
 
   at = @position(target)
+  if @targets[at].corpus.reports == Int.max_value() { fail :too_many_reports }
 
   // If the input is kept, no open grant is for it, since its id hasn't been issued.
   prove every id: InputId {
@@ -296,6 +306,7 @@ export fn Scheduler.report(
 export fn Scheduler.next(edit self) -> Next {
   claim never panics except [usage.too_many]
   claim before usage.too_many(count) { count == old @round or count == old @budget.grants_given }
+  claim before usage.too_many(_) { old @budget.allowance is none }
   claim terminates
 
   spec was = old @targets

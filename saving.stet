@@ -92,7 +92,7 @@ fn Scheduler.saved(self, allowance: Trials) -> Saved {
 // Anyone can forge a checksum, so this returns none if the result would break a rule.
 fn Scheduler.restore(saved: Saved) -> Scheduler? {
   settings = saved.settings
-  if not 1 <= saved.round <= usage.max_saved_count { return none }
+  if saved.round < 1 or saved.round - 1 > saved.budget.grants_given { return none }
   if saved.bonus_left > settings.bonus_per_round { return none }
   if saved.budget.allowance > max_allowance { return none }
   restored = try Budget.restore(settings.budget, saved.budget)

@@ -49,10 +49,9 @@ type Forgery =
   | grant_for_no_target
   | grant_for_future_input
   | round_zero
-  | endless_rounds
+  | more_rounds_than_grants
   | extra_bonus
   | extra_share
-  | endless_reports
   | lost_branch
   | unseen_branch
   | no_hits
@@ -72,7 +71,7 @@ fn Saved.tamper(edit self, forgery: Forgery) {
     :overheld => @settings.budget = 8
     :allowance_past_budget => books.allowance = 92
     :allowance_past_trillion => (@settings.budget, books.allowance) = (1 << 50, max_allowance + 1)
-    :allowance_past_ids => (books.grants_given, books.allowance) = (Int.max_value(), 1)
+    :allowance_past_ids => (books.grants_given, books.allowance) = (Int.max_value() - 1, 1)
     :grant_under_other_id => books.open[open].id = GrantId(3)
     :grant_not_yet_given => books.grants_given = 2
     :empty_grant => books.open[open].trials = 0
@@ -80,10 +79,9 @@ fn Saved.tamper(edit self, forgery: Forgery) {
     :grant_for_no_target => books.open[open].target = TargetId(2)
     :grant_for_future_input => books.open[open].input = InputId(4)
     :round_zero => @round = 0
-    :endless_rounds => @round = Int.max_value()
+    :more_rounds_than_grants => @round = 5
     :extra_bonus => @bonus_left = 5
     :extra_share => vault.owed = 4
-    :endless_reports => vault.corpus.reports = Int.max_value()
     :lost_branch => vault.corpus.hits[4] = 1
     :unseen_branch => vault.corpus.favored[0].input.branches.add(4)
     :no_hits => vault.corpus.hits[1] = 0
@@ -144,27 +142,30 @@ test "a forged save of any bytes is refused" (body: List<u8>) {
   expect Scheduler.resume(envelope.wrap(1, body), none) fails :damaged
 }
 
-test "a forged save with the highest counts that are accepted causes no panic" {
+test "a forged count of reports causes a refusal, and no panic" {
   var saved = sample().saved(0)
-  saved.round = usage.max_saved_count
-  saved.targets[0].corpus.reports = usage.max_saved_count
-  saved.targets[0].charged_since_discovery = Int.max_value()
+  saved.targets[0].corpus.reports = Int.max_value() - 1
   var scheduler = Scheduler.resume(forge(saved), none)
   expect scheduler.report(TargetId(0), [7], 1ms) is :kept(_)
-  _ = scheduler.save(50)
-  while scheduler.next() is :work(grant) { scheduler.settle(grant.id, grant.trials) }
-  expect scheduler.round > saved.round
+
+  scheduler = Scheduler.resume(scheduler.save(0), none)
+  expect scheduler.report(TargetId(0), [8], 1ms) fails :too_many_reports
+  expect scheduler.target_progress(TargetId(0)).branches_seen == 5
 }
 
-test "when ids run out, a save is refused, and no id is given twice" {
+test "when ids run out, a save is refused, and neither an id nor the round overflows" {
+  most = Int.max_value()
   var saved = sample().saved(5)
-  saved.budget.grants_given = Int.max_value() - 6
+  (saved.budget.grants_given, saved.bonus_left) = (most - 7, 0)
   var scheduler = Scheduler.resume(forge(saved), 0)
   expect scheduler.save(2) fails :out_of_ids
   expect scheduler.next() == :save_first
 
+  saved = scheduler.saved(0)
+  saved.round = most - 1
+  scheduler = Scheduler.resume(forge(saved), none)
   _ = scheduler.save(1)
-  expect scheduler.next() is :work(grant) and grant.id == GrantId(Int.max_value())
+  expect scheduler.next() is :work(grant) and grant.id == GrantId(most - 1)
   expect scheduler.save(1) fails :out_of_ids
-  expect Scheduler.resume(scheduler.save(0), none).progress() == scheduler.progress()
+  expect Scheduler.resume(scheduler.save(0), none).progress().round == most
 }

@@ -6,11 +6,7 @@ pub type Trials = Int where it >= 0
 // A number of reports.
 pub type Count = Int where it >= 0
 
-// A save with more reports or rounds than this is forged, and could bring the panic within reach.
-pub const max_saved_count = 1 << 62
-
-// No other panic can be reached, and at a call each nanosecond, this one would take 292 years, or
-// 146 from the worst save that's accepted.
+// No other panic can be reached, and at a call each nanosecond, this one would take 292 years.
 pub fn one_more(count: Int) -> Int { count.checked_add(1) else too_many(count) }
 
 pub fn too_many(count: Int) -> never {
