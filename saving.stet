@@ -56,7 +56,7 @@ export fn Scheduler.save(edit self, allowance: Int) -> List<u8> fails SaveError 
   cut = min(allowance, @budget.available)
   if not @budget.has_ids_for(cut) { fail :out_of_ids }
 
-  // The one change comes last, so that a save which runs into a memory limit loses nothing.
+  // The one change comes last, so that an abort before it doesn't close the scheduler.
   wrapped = envelope.wrap(envelope.current_version, bytes.encode(@saved(cut)))
   @budget.allow(cut)
   wrapped

@@ -42,3 +42,24 @@ fn an_abort_closes_its_scheduler_and_the_harness_carries_on_with_a_new_one() {
     }
     assert_eq!(granted, budget);
 }
+
+#[test]
+fn the_latest_save_outlives_an_abort() {
+    let mut scheduler = Scheduler::new(&Settings::with_defaults(100, 0)).unwrap();
+    let target = scheduler.add_target(30).unwrap();
+    let many: Vec<u64> = (0..1_000_000).collect();
+    scheduler.report(target, &many[..10_000], Micros(1)).unwrap();
+    scheduler.save(10).unwrap();
+
+    // A save that's too large to hand over has still been made, so its allowance is in force.
+    let stopped = Limits::new().memory(1 << 10).run(|| scheduler.save(50));
+    assert!(matches!(stopped, Err(Error::Call(abort)) if abort.kind == ErrorKind::AnswerLost));
+    assert!(matches!(scheduler.next().unwrap(), Next::Work(grant) if grant.trials == 30));
+    let save = scheduler.save(10).unwrap();
+
+    let stopped = Limits::new().memory(16 << 20).run(|| scheduler.report(target, &many, Micros(1)));
+    assert!(matches!(stopped, Err(Error::Call(abort)) if abort.handles_closed));
+    let resumed = Scheduler::resume(&save, None).unwrap();
+    assert_eq!(resumed.target_progress(target).unwrap().branches_seen, 10_000);
+    assert_eq!(resumed.progress().unwrap().available, 60);
+}

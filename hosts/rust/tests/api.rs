@@ -1,6 +1,7 @@
 //! Checks what crosses between Rust and the library: answers, refusals and numbers out of range.
 use stet_fuzzsched::stet::{Error, Micros};
 use stet_fuzzsched::{Grant, Next, Refusal, Scheduler, Settings, SettleError, TargetId, Verdict};
+use stet_fuzzsched::{ResumeError, SaveError};
 
 fn seeded(settings: &Settings, minimum_share: i64) -> (Scheduler, TargetId) {
     let mut scheduler = Scheduler::new(settings).unwrap();
@@ -81,4 +82,38 @@ fn the_largest_numbers_do_not_overflow() {
         scheduler.settle(grant.id, grant.trials).unwrap();
     }
     assert_eq!(scheduler.progress().unwrap().spent, most);
+}
+
+#[test]
+fn a_save_is_resumed_with_or_without_a_count() {
+    let (mut lost, _) = seeded(&Settings::with_defaults(1_000, 0), 100);
+    let open = take_work(&mut lost);
+    let save = lost.save(30).unwrap();
+    assert_eq!(take_work(&mut lost).trials, 30);
+    assert_eq!(lost.next().unwrap(), Next::SaveFirst);
+
+    for (trials_run, spent) in [(None, 30), (Some(12), 12)] {
+        let mut resumed = Scheduler::resume(&save, trials_run).unwrap();
+        assert_eq!(resumed.progress().unwrap().spent, spent);
+        assert_eq!(resumed.open_grants().unwrap(), [open]);
+        assert_eq!(resumed.next().unwrap(), Next::SaveFirst);
+    }
+}
+
+#[test]
+fn a_refused_save_or_resume_arrives_as_its_own_type() {
+    let (mut scheduler, _) = seeded(&Settings::with_defaults(100, 0), 10);
+    let negative = scheduler.save(-1).unwrap_err();
+    assert!(matches!(negative, Error::Failed(SaveError::BadAllowance(-1))));
+    assert_eq!(negative.to_string(), "an allowance is from 0 to a trillion, and not -1");
+
+    let save = scheduler.save(500).unwrap();
+    let too_many = Scheduler::resume(&save, Some(101)).unwrap_err();
+    assert!(matches!(too_many, Error::Failed(ResumeError::BadCount { .. })));
+    assert_eq!(too_many.to_string(), "the count has to be from 0 to 100, and not 101");
+
+    for size in 0..save.len() {
+        let short = Scheduler::resume(&save[..size], None).unwrap_err();
+        assert!(matches!(short, Error::Failed(ResumeError::Damaged)));
+    }
 }

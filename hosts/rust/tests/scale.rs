@@ -55,6 +55,38 @@ fn one_target_with_65_000_branches() {
     assert_eq!(covered, paths.iter().flatten().collect());
     println!("{} favored inputs reach {} branches", favored.len(), covered.len());
     assert!(favored.len() < 2_000);
+
+    let mut resumed = stop_and_resume(&mut scheduler);
+    assert_eq!(resumed.favored(target).unwrap(), favored);
+    assert_eq!(resumed.save(1_000_000).unwrap(), scheduler.save(1_000_000).unwrap());
+    for _ in 0..100 {
+        assert_eq!(resumed.next().unwrap(), scheduler.next().unwrap());
+    }
+}
+
+/// Checks that saving and resuming each take under a second.
+fn stop_and_resume(scheduler: &mut Scheduler) -> Scheduler {
+    let start = Instant::now();
+    let save = scheduler.save(0).unwrap();
+    let saving = start.elapsed();
+    let resumed = Scheduler::resume(&save, None).unwrap();
+    let resuming = start.elapsed() - saving;
+    println!("a save of {} bytes: {saving:.1?}, and {resuming:.1?} to resume", save.len());
+    assert!(saving.max(resuming) < Duration::from_secs(1));
+    resumed
+}
+
+#[test]
+fn many_inputs_and_open_grants_are_saved_and_resumed() {
+    let mut scheduler = Scheduler::new(&Settings::with_defaults(i64::MAX, 10_000)).unwrap();
+    let target = scheduler.add_target(100).unwrap();
+    for own in 1..=10_000 {
+        scheduler.report(target, &[0, own], Micros(100)).unwrap();
+        scheduler.next().unwrap();
+    }
+
+    let resumed = stop_and_resume(&mut scheduler);
+    assert_eq!(resumed.open_grants().unwrap(), scheduler.open_grants().unwrap());
 }
 
 /// The median time of a grant, among seeds that share `shared` branches and have one of their own.
