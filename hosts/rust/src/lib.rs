@@ -1,6 +1,7 @@
 //! A small fuzzing harness. It keeps the inputs, the mutation and the threads, and asks the
 //! scheduler what to run.
 pub mod contracts;
+pub mod folder;
 
 use contracts::Contract;
 use std::collections::HashMap;
