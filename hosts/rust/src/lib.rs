@@ -2,8 +2,10 @@
 //! scheduler what to run.
 pub mod contracts;
 pub mod folder;
+mod saving;
 
 use contracts::Contract;
+use saving::Saving;
 use std::collections::HashMap;
 use std::sync::{Mutex, MutexGuard};
 use std::time::{Duration, Instant};
@@ -16,11 +18,13 @@ pub type Result<T> = std::result::Result<T, Box<dyn std::error::Error + Send + S
 pub struct Engagement {
     pub scheduler: Scheduler,
     pub targets: HashMap<TargetId, Target>,
+    saving: Option<Saving>,
 }
 
 pub struct Target {
     pub contract: Contract,
     pub saved: HashMap<InputId, Vec<u8>>,
+    /// Leaves out the trials of grants that were lost in a crash, or were open at the last save.
     pub trials_run: i64,
     /// The first input that broke one of the contract's rules.
     pub finding: Option<Vec<u8>>,
@@ -41,7 +45,7 @@ pub fn execute(contract: Contract, input: &[u8]) -> Run {
 
 impl Engagement {
     pub fn new(settings: &Settings) -> Result<Self> {
-        Ok(Self { scheduler: Scheduler::new(settings)?, targets: HashMap::new() })
+        Ok(Self { scheduler: Scheduler::new(settings)?, targets: HashMap::new(), saving: None })
     }
 
     pub fn add(&mut self, contract: Contract, minimum_share: i64, seed: &[u8]) -> Result<TargetId> {
@@ -59,7 +63,10 @@ impl Engagement {
             let threads: Vec<_> = (0..workers).map(|_| scope.spawn(|| work(&shared))).collect();
             threads.into_iter().try_for_each(|thread| thread.join().expect("a worker panicked"))
         })?;
-        Ok(shared.into_inner().expect("a worker panicked"))
+
+        let mut engagement = shared.into_inner().expect("a worker panicked");
+        engagement.save_for_stop()?;
+        Ok(engagement)
     }
 
     /// Returns whether the input reached a new branch.
@@ -68,16 +75,23 @@ impl Engagement {
         let target = self.target(id);
 
         // The scheduler only cares about branches, so a finding is saved whatever it says.
-        if run.broke_a_rule {
-            target.finding.get_or_insert_with(|| input.to_vec());
+        let is_first_finding = run.broke_a_rule && target.finding.is_none();
+        if is_first_finding {
+            target.finding = Some(input.to_vec());
         }
 
-        let Verdict::Kept(kept) = verdict else { return Ok(false) };
-        target.saved.insert(kept.input, input.to_vec());
-        for dropped in &kept.dropped {
-            target.saved.remove(dropped);
+        if let Verdict::Kept(kept) = &verdict {
+            target.saved.insert(kept.input, input.to_vec());
+            for dropped in &kept.dropped {
+                target.saved.remove(dropped);
+            }
         }
-        Ok(kept.new_branches > 0)
+
+        // This comes last, since a save needs the inputs to be those that the scheduler favors.
+        if is_first_finding {
+            self.save()?;
+        }
+        Ok(matches!(verdict, Verdict::Kept(kept) if kept.new_branches > 0))
     }
 
     fn target(&mut self, id: TargetId) -> &mut Target {
@@ -92,11 +106,21 @@ fn lock(shared: &Mutex<Engagement>) -> MutexGuard<'_, Engagement> {
 fn work(shared: &Mutex<Engagement>) -> Result<()> {
     loop {
         let mut engagement = lock(shared);
+        if engagement.must_save() {
+            engagement.save()?;
+        }
+
         let grant = match engagement.scheduler.next()? {
             Next::Work(grant) => grant,
             // After Wait, the workers that hold the last trials will run any that they hand back.
             Next::Wait | Next::NoActiveTarget | Next::Finished => return Ok(()),
-            Next::SaveFirst => unreachable!("this harness never saves"),
+            Next::SaveFirst if engagement.saving.is_none() => {
+                return Err("there's no folder to save in".into())
+            }
+            Next::SaveFirst => {
+                engagement.save()?;
+                continue;
+            }
         };
         let target = engagement.target(grant.target);
         let (contract, input) = (target.contract, target.saved[&grant.input].clone());
