@@ -54,15 +54,44 @@ pub data SavedBudget {
   allowance: Trials,
 }
 
-// The trials in a target's open grants.
-pub spec fn Budget.held_for(self, target: TargetId) -> Int {
-  @open.values().sum(grant => if grant.target == target { grant.trials } else { 0 })
+pub spec fn SavedBudget.held(self) -> Int { @open.values().sum(grant => grant.trials) }
+
+pub spec fn SavedBudget.is_sound(self, total: Trials) -> Bool {
+  @spent + @held() + @allowance <= total
+    and @grants_given + @allowance < Int.max_value()
+    and every id, grant in @open { grant.id == id and Int(id) <= @grants_given }
 }
+
+pub spec fn Budget.is_saved_as(self, saved: SavedBudget) -> Bool {
+  @spent == saved.spent
+    and identical(@open, saved.open)
+    and @grants_given == saved.grants_given
+    and @allowance == saved.allowance
+}
+
+pub spec fn trials_for(grants: [Grant], target: TargetId) -> Int {
+  grants.sum(grant => if grant.target == target { grant.trials } else { 0 })
+}
+
+pub spec fn trials_on(grants: [Grant], target: TargetId, input: InputId) -> Int {
+  grants.sum(grant => if grant.target == target and grant.input == input {
+    grant.trials
+  } else {
+    0
+  })
+}
+
+pub proof fn held_is_part_of_all(grants: [Grant], target: TargetId, input: InputId) {
+  claim trials_for(grants, target) <= grants.sum(grant => grant.trials)
+  claim trials_on(grants, target, input) <= grants.sum(grant => grant.trials)
+}
+
+// The trials in a target's open grants.
+pub spec fn Budget.held_for(self, target: TargetId) -> Int { trials_for(@open.values(), target) }
 
 // The trials in the open grants for one of its inputs.
 pub spec fn Budget.held_on(self, target: TargetId, input: InputId) -> Int {
-  @open.values()
-    .sum(grant => if grant.target == target and grant.input == input { grant.trials } else { 0 })
+  trials_on(@open.values(), target, input)
 }
 
 pub proof fn held_is_in_budget(budget: Budget, target: TargetId, input: InputId) {
@@ -111,8 +140,10 @@ pub fn Budget.saved(self, allowance: Trials) -> SavedBudget {
   SavedBudget { spent: @spent, open: @open, grants_given: @grants_given, allowance }
 }
 
-// Returns none unless a budget of this size could have been saved as this.
 pub fn Budget.restore(total: Trials, saved: SavedBudget) -> Budget? {
+  claim (result is not none) == saved.is_sound(total)
+  claim if result is some(restored) { restored.total == total and restored.is_saved_as(saved) }
+
   SavedBudget { spent, open, grants_given, allowance } = saved
   if not open.all((id, grant) => grant.id == id and Int(id) <= grants_given) { return none }
   available = i128(total) - spent - open.values().sum(grant => i128(grant.trials))

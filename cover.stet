@@ -83,10 +83,62 @@ pub fn Cover.new() -> Cover {
   Cover {}
 }
 
-// Returns none unless these could be a cover's inputs, in its order.
-pub fn Cover.restore(take inputs: List<Input>) -> Cover? {
+pub spec fn are_made_of(members: [Member], inputs: [Input]) -> Bool {
+  members.size == inputs.size and every at, input in inputs { identical(members[at].input, input) }
+}
+
+// These could be a cover's inputs: slowest first, each with its own id and a branch of its own.
+pub spec fn make_a_cover(inputs: [Input]) -> Bool {
+  every i, input in inputs {
+    (every j in 0..i {
+      inputs[j].run_time >= input.run_time and inputs[j].id != input.id
+    }) and any branch in input.branches { inputs.count(each => each.branches.has(branch)) == 1 }
+  }
+}
+
+pub proof fn same_holders(members: [Member], inputs: [Input]) {
+  require are_made_of(members, inputs)
+  claim every branch: Branch {
+    holder_count(members, branch) == inputs.count(each => each.branches.has(branch))
+  }
+
+  prove identical(members.map(member => member.input), inputs)
+}
+
+pub proof fn own_inputs_make_a_cover(original: Cover, inputs: [Input]) {
+  require are_made_of(original.members, inputs)
+  claim make_a_cover(inputs)
+
+  same_holders(original.members, inputs)
+  prove every i in 0..inputs.size {
+    every j in 0..i { inputs[j].id != inputs[i].id }
+  } by {
+    ids_differ(original.members, j, i)
+  }
+}
+
+proof fn ids_differ(members: [Member], first: Int, second: Int) {
+  require 0 <= first < second < members.size, id_count(members, members[second].input.id) <= 1
+  claim members[first].input.id != members[second].input.id
+
+  id = members[second].input.id
+  prove id_count(members, id) == id_count(members[..second], id) + id_count(members[second..], id)
+  prove id_count(members[second..], id) > 0
+  prove id_count(members[..second], id) == 0
+  prove identical(members[..second][first], members[first])
+}
+
+pub fn Cover.restore(inputs: [Input]) -> Cover? {
+  claim (result is not none) == make_a_cover(inputs)
+  claim if result is some(restored) { are_made_of(restored.members, inputs) }
+
   var holders = Map<Branch, Int>(), ids = Set<InputId>(), members = List<Member>()
-  for input in take inputs {
+  for at, input in inputs {
+    invariant are_made_of(members, inputs[..at])
+    invariant are_counted(holders, members) and is_slowest_first(members)
+    invariant every id: InputId { id_count(members, id) == Int(ids.has(id)) }
+    invariant every member in members { member.input.branches.has(member.witness) }
+
     if input.branches.is_empty() or ids.has(input.id) { return none }
     if members.last() is some(last) and last.input.run_time < input.run_time { return none }
     ids.add(input.id)
@@ -94,8 +146,20 @@ pub fn Cover.restore(take inputs: List<Input>) -> Cover? {
     members.push(Member { witness: input.branches.key_at(0), input })
   }
 
-  for edit member in members { member.witness = try find_witness(member, holders) }
-  Cover { members, holders }
+  for at in 0..members.size {
+    invariant are_made_of(members, inputs)
+    invariant are_counted(holders, members) and is_slowest_first(members)
+    invariant every id: InputId { id_count(members, id) <= 1 }
+    invariant every member in members { member.input.branches.has(member.witness) }
+    invariant every i in 0..at { holders.get(members[i].witness) == 1 }
+
+    proof same_holders(members, inputs)
+    members[at].witness = try find_witness(members[at], holders)
+  }
+
+  restored = Cover { members, holders }
+  proof own_inputs_make_a_cover(restored, inputs)
+  restored
 }
 
 // Says whether the members reach these branches, and no others.

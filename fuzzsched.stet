@@ -93,6 +93,10 @@ pub type Scheduler {
   claim every method except [add_target] { @targets.size == (old @targets).size }
   claim every method except [next, settle, save] { identical(@budget, old @budget) }
 
+  // Nothing is ever larger than it was set to be.
+  claim @bonus_left <= @settings.bonus_per_round
+  claim every each in @targets { each.owed <= each.minimum_share }
+
   // No round is without a grant, so the ids that a save sets aside keep rounds in range too.
   claim 1 <= @round <= @budget.grants_given + 1
 
@@ -145,7 +149,7 @@ pub type Scheduler {
   // **Stalls.** The trials that count as held, for a target or an input, are those of its open
   // grants.
   claim every _, grant in @budget.open {
-    grant.trials >= 1
+    1 <= grant.trials <= @settings.max_grant
       and 0 <= Int(grant.target) < @targets.size
       and @targets[Int(grant.target)].corpus.has_issued(grant.input)
   }

@@ -48,6 +48,35 @@ data Saved is Bytes {
   bonus_left: Trials,
 }
 
+// A scheduler could have been saved as this. Anyone can forge a checksum, so that's no proof.
+spec fn Saved.is_sound(self) -> Bool {
+  @budget.is_sound(@settings.budget)
+    and @budget.allowance <= max_allowance
+    and 1 <= @round <= @budget.grants_given + 1
+    and @bonus_left <= @settings.bonus_per_round
+    and (every each in @targets { each.is_sound() })
+    and every _, grant in @budget.open {
+      grant.trials >= 1 and grant.trials <= @settings.max_grant and is_for_one_of(grant, @targets)
+    }
+}
+
+spec fn is_for_one_of(grant: Grant, targets: [SavedTarget]) -> Bool {
+  0 <= Int(grant.target) < targets.size
+    and Int(grant.input) <= targets[Int(grant.target)].corpus.reports
+}
+
+// Apart from its budget, which a crash changes, the scheduler is just as the save says.
+spec fn Scheduler.has_work_of(self, saved: Saved) -> Bool {
+  @settings == saved.settings
+    and @round == saved.round
+    and @bonus_left == saved.bonus_left
+    and are_saved_as(@targets, saved.targets)
+}
+
+spec fn are_saved_as(targets: [Target], saved: [SavedTarget]) -> Bool {
+  targets.size == saved.size and every at, each in saved { targets[at].is_saved_as(each) }
+}
+
 // Returns the whole engagement as bytes. Store them before you ask for more work, together with the
 // favored inputs as they are now. Until the next save, at most `allowance` trials are granted, and
 // a crash costs that many. It's from 0 to a trillion, and is cut to the trials that are available.
@@ -89,30 +118,76 @@ fn Scheduler.saved(self, allowance: Trials) -> Saved {
   }
 }
 
-// Anyone can forge a checksum, so this returns none if the result would break a rule.
 fn Scheduler.restore(saved: Saved) -> Scheduler? {
+  claim (result is not none) == saved.is_sound()
+  claim if result is some(restored) {
+    restored.has_work_of(saved) and restored.budget.is_saved_as(saved.budget)
+  }
+
   settings = saved.settings
   if saved.round < 1 or saved.round - 1 > saved.budget.grants_given { return none }
   if saved.bonus_left > settings.bonus_per_round { return none }
   if saved.budget.allowance > max_allowance { return none }
   restored = try Budget.restore(settings.budget, saved.budget)
-
-  var targets = List<Target>()
-  for each in saved.targets { targets.push(try Target.restore(each)) }
-
-  for grant in restored.open.values() {
+  for _, grant in restored.open {
     if not 1 <= grant.trials <= settings.max_grant { return none }
-    edit served = try targets.get(Int(grant.target))
+    served = try saved.targets.get(Int(grant.target))
     if Int(grant.input) > served.corpus.reports { return none }
-    served.corpus.hold(grant.input, grant.trials)
-    served.since_discovery.hold(grant.trials)
   }
 
+  var targets = List<Target>()
+  for at, each in saved.targets {
+    invariant are_saved_as(targets, saved.targets[..at])
+    invariant every earlier in saved.targets[..at] { earlier.is_sound() }
+    invariant are_holding(targets, [])
+
+    targets.push(try Target.restore(each))
+  }
+
+  hold_again(edit targets, restored.open.values())
   Scheduler {
     settings,
     budget: restored,
     targets,
     round: saved.round,
     bonus_left: saved.bonus_left,
+  }
+}
+
+// The trials that count as held, for a target or an input, are those of these grants.
+spec fn are_holding(targets: [Target], grants: [Grant]) -> Bool {
+  every at, each in targets {
+    each.since_discovery.held == budget.trials_for(grants, TargetId(at)) and every id: InputId {
+      if each.corpus.usage(id) is some(usage) {
+        usage.held == budget.trials_on(grants, TargetId(at), id)
+      }
+    }
+  }
+}
+
+// Counts the trials of the open grants as held again. A save leaves that out, so it can't be
+// forged.
+fn hold_again(edit targets: List<Target>, grants: [Grant]) {
+  proved require are_holding(targets, [])
+  proved require every grant in grants { 0 <= Int(grant.target) < targets.size }
+  proved require grants.sum(grant => grant.trials) <= Int.max_value()
+  claim are_holding(targets, grants) and are_saved_alike(targets, old targets)
+
+  for at, grant in grants {
+    invariant are_holding(targets, grants[..at]) and are_saved_alike(targets, old targets)
+
+    prove grants[..at].sum(each => each.trials) + grant.trials <= Int.max_value()
+    proof budget.held_is_part_of_all(grants[..at], grant.target, grant.input)
+    edit served = targets[Int(grant.target)]
+    served.corpus.hold(grant.input, grant.trials)
+    served.since_discovery.hold(grant.trials)
+  }
+}
+
+spec fn are_saved_alike(targets: [Target], others: [Target]) -> Bool {
+  targets.size == others.size and every at, other in others {
+    every saved: SavedTarget {
+      if other.is_saved_as(saved) { targets[at].is_saved_as(saved) }
+    }
   }
 }

@@ -27,7 +27,19 @@ pub data SavedTarget {
   is_paused: Bool,
 }
 
+pub spec fn SavedTarget.is_sound(self) -> Bool { @owed <= @minimum_share and @corpus.is_sound() }
+
+pub spec fn Target.is_saved_as(self, saved: SavedTarget) -> Bool {
+  @corpus.is_saved_as(saved.corpus)
+    and @minimum_share == saved.minimum_share
+    and @owed == saved.owed
+    and @since_discovery.charged == saved.charged_since_discovery
+    and @is_paused == saved.is_paused
+}
+
 pub fn Target.saved(self) -> SavedTarget {
+  claim @is_saved_as(result) and result.is_sound() == (@owed <= @minimum_share)
+
   SavedTarget {
     corpus: @corpus.saved(),
     minimum_share: @minimum_share,
@@ -37,8 +49,14 @@ pub fn Target.saved(self) -> SavedTarget {
   }
 }
 
-// Returns none unless a target could have been saved as this. No trials are held for it.
 pub fn Target.restore(saved: SavedTarget) -> Target? {
+  claim (result is not none) == saved.is_sound()
+  claim if result is some(restored) {
+    restored.is_saved_as(saved)
+      and restored.since_discovery.held == 0
+      and restored.corpus.holds_none()
+  }
+
   if saved.owed > saved.minimum_share { return none }
   Target {
     corpus: try Corpus.restore(saved.corpus),
