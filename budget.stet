@@ -155,6 +155,8 @@ pub fn Budget.restore(total: Trials, saved: SavedBudget) -> Budget? {
 // of its trials could have been a grant, even one that wasn't run, so that many ids are skipped.
 pub fn Budget.write_off(edit self, used: Trials) {
   proved require @allowance is some(left) and used <= left
+  claim @allowance == 0 and @spent == old @spent + used and identical(@open, old @open)
+  claim @grants_given == old @grants_given + (old self).grantable()
 
   @grants_given += @grantable()
   @available -= used

@@ -17,8 +17,11 @@ pub spec fn is_intact(wrapped: [u8]) -> Bool {
     and wrapped.le32(0) == crc.crc32_of(0, wrapped[4..])
 }
 
-pub spec fn holds(wrapped: [u8], version: u32, body: [u8]) -> Bool {
-  is_intact(wrapped) and wrapped.le32(12) == version and wrapped[header_size..] == body
+pub spec fn version_of(wrapped: [u8]) -> Int { wrapped.le32(12) else 0 }
+pub spec fn body_of(wrapped: [u8]) -> [u8] { wrapped[min(header_size, wrapped.size)..] }
+
+spec fn holds(wrapped: [u8], version: u32, body: [u8]) -> Bool {
+  is_intact(wrapped) and version_of(wrapped) == version and body_of(wrapped) == body
 }
 
 pub fn wrap(version: u32, body: [u8]) -> List<u8> {

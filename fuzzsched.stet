@@ -93,6 +93,17 @@ pub type Scheduler {
   claim every method except [add_target] { @targets.size == (old @targets).size }
   claim every method except [next, settle, save] { identical(@budget, old @budget) }
 
+  // **Crashes.** Until the next save, no call can use a trial or an id that the last one didn't set
+  // aside, and those are what a resume gives up.
+  claim every method except [save] {
+    if old @budget.allowance is some(had) {
+      @budget.allowance is some(left)
+        and left - @budget.available <= had - old @budget.available
+        and @budget.grants_given + left <= old @budget.grants_given + had
+    }
+  }
+  claim every method except [next] { @budget.grants_given == old @budget.grants_given }
+
   // Nothing is ever larger than it was set to be.
   claim @bonus_left <= @settings.bonus_per_round
   claim every each in @targets { each.owed <= each.minimum_share }
@@ -336,6 +347,11 @@ export fn Scheduler.next(edit self) -> Next {
       and @budget.spent == old @budget.spent
       and not (old @budget).open.has(grant.id)
       and @budget.open.get(grant.id) == grant
+  }
+
+  // Its id is higher than any before it.
+  claim if result is :work(grant) {
+    Int(grant.id) == @budget.grants_given and @budget.grants_given == old @budget.grants_given + 1
   }
 
   // **Allowance.** They come out of that too, if there is one.

@@ -77,10 +77,53 @@ spec fn are_saved_as(targets: [Target], saved: [SavedTarget]) -> Bool {
   targets.size == saved.size and every at, each in saved { targets[at].is_saved_as(each) }
 }
 
+// **Resuming.** Only the trials that are spent, the next id and the allowance differ from the save.
+spec fn Scheduler.resumes(self, saved: Saved, lost: Int) -> Bool {
+  @has_work_of(saved)
+    and identical(@budget.open, saved.budget.open)
+    and @budget.spent == saved.budget.spent + lost
+    and @budget.grants_given == saved.budget.grants_given + saved.budget.allowance
+    and @budget.allowance == 0
+}
+
+spec fn is_current(save: [u8]) -> Bool {
+  envelope.is_intact(save) and envelope.version_of(save) == envelope.current_version
+}
+
+spec fn is_save_of(save: [u8], saved: Saved) -> Bool {
+  is_current(save) and bytes.spells(envelope.body_of(save), saved) and saved.is_sound()
+}
+
 // Returns the whole engagement as bytes. Store them before you ask for more work, together with the
 // favored inputs as they are now. Until the next save, at most `allowance` trials are granted, and
 // a crash costs that many. It's from 0 to a trillion, and is cut to the trials that are available.
 export fn Scheduler.save(edit self, allowance: Int) -> List<u8> fails SaveError {
+  claim never panics
+  claim terminates
+
+  spec in_force = min(allowance, old @budget.available)
+  claim if not 0 <= allowance <= 1_000_000_000_000 {
+    fails :bad_allowance(_)
+  } else if old @budget.grants_given + in_force >= Int.max_value() {
+    fails :out_of_ids
+  } else {
+    succeeds and @budget.allowance == in_force
+  }
+
+  // Saving changes nothing else.
+  claim if fails { identical(self, old self) }
+  claim identical(self, Scheduler { ..old self, budget: @budget })
+  claim @budget.spent == old @budget.spent
+    and identical(@budget.open, old @budget.open)
+    and @budget.grants_given == old @budget.grants_given
+
+  // **Resuming.** The bytes hold the scheduler as it now stands, and will be accepted.
+  claim if succeeds {
+    any saved: Saved {
+      is_save_of(result, saved) and @has_work_of(saved) and @budget.is_saved_as(saved.budget)
+    }
+  }
+
   if not 0 <= allowance <= max_allowance { fail :bad_allowance(allowance) }
   cut = min(allowance, @budget.available)
   if not @budget.has_ids_for(cut) { fail :out_of_ids }
@@ -95,6 +138,28 @@ export fn Scheduler.save(edit self, allowance: Int) -> List<u8> fails SaveError 
 // counts as spent, or just `trials_run`, if you know how many were run under grants given after the
 // save. Grants that were open at the save are open again. Save again before you ask for work.
 export fn Scheduler.resume(save: [u8], trials_run: Int?) -> Scheduler fails ResumeError {
+  // **Bad bytes.** Whatever they are, what's returned keeps all the claims on Scheduler.
+  claim never panics
+  claim terminates
+  claim if not envelope.is_intact(save) {
+    fails :damaged
+  } else if envelope.version_of(save) > envelope.current_version {
+    fails :newer_format(_)
+  }
+
+  claim if is_current(save) and bytes.try_decode<Saved>(envelope.body_of(save)) returns read_back {
+    if read_back is some(saved) and saved.is_sound() {
+      lost = trials_run else saved.budget.allowance
+      if 0 <= lost <= saved.budget.allowance {
+        succeeds and result.resumes(saved, lost)
+      } else {
+        fails :bad_count(_, _)
+      }
+    } else {
+      fails :damaged
+    }
+  }
+
   contents = envelope.unwrap(save) else fail :damaged
   if contents.version > envelope.current_version { fail :newer_format(contents.version) }
   if contents.version != envelope.current_version { fail :damaged }
@@ -108,7 +173,41 @@ export fn Scheduler.resume(save: [u8], trials_run: Int?) -> Scheduler fails Resu
   scheduler
 }
 
+// This joins the claims of `save` to those of `resume`: what the one writes, the other reads. It's
+// a lemma because it leaves out hash tables, which the proofs of running code may not do.
+pub proof fn a_save_is_read_back(body: [u8]) {
+  claim every saved: Saved {
+    if bytes.spells(body, saved) and bytes.try_decode<Saved>(body) returns read_back {
+      read_back is some(copied) and identical(copied, saved)
+    }
+  } by {
+    if bytes.spells(body, saved) and bytes.try_decode<Saved>(body) is some(copied) {
+      copy_is_identical(copied, saved)
+    }
+  }
+}
+
+proof fn copy_is_identical(copied: Saved, saved: Saved) {
+  require bytes.is_copy(copied, saved)
+  claim identical(copied, saved)
+
+  maps_go_by_entries()
+  prove every at, each in saved.targets {
+    every i, one in each.corpus.favored { identical(copied.targets[at].corpus.favored[i], one) }
+  }
+
+  prove every at, each in saved.targets {
+    identical(copied.targets[at].corpus.favored, each.corpus.favored)
+  }
+
+  prove every at, each in saved.targets { identical(copied.targets[at], each) }
+}
+
 fn Scheduler.saved(self, allowance: Trials) -> Saved {
+  proved require allowance <= min(max_allowance, @budget.available)
+    and @budget.has_ids_for(allowance)
+  claim result.is_sound() and @has_work_of(result)
+
   Saved {
     settings: @settings,
     budget: @budget.saved(allowance),
