@@ -101,8 +101,6 @@ pub proof fn same_holders(members: [Member], inputs: [Input]) {
   claim every branch: Branch {
     holder_count(members, branch) == inputs.count(each => each.branches.has(branch))
   }
-
-  prove identical(members.map(member => member.input), inputs)
 }
 
 pub proof fn own_inputs_make_a_cover(original: Cover, inputs: [Input]) {
@@ -120,12 +118,6 @@ pub proof fn own_inputs_make_a_cover(original: Cover, inputs: [Input]) {
 proof fn ids_differ(members: [Member], first: Int, second: Int) {
   require 0 <= first < second < members.size, id_count(members, members[second].input.id) <= 1
   claim members[first].input.id != members[second].input.id
-
-  id = members[second].input.id
-  prove id_count(members, id) == id_count(members[..second], id) + id_count(members[second..], id)
-  prove id_count(members[second..], id) > 0
-  prove id_count(members[..second], id) == 0
-  prove identical(members[..second][first], members[first])
 }
 
 pub fn Cover.restore(inputs: [Input]) -> Cover? {
@@ -137,7 +129,6 @@ pub fn Cover.restore(inputs: [Input]) -> Cover? {
     invariant are_made_of(members, inputs[..at])
     invariant are_counted(holders, members) and is_slowest_first(members)
     invariant every id: InputId { id_count(members, id) == Int(ids.has(id)) }
-    invariant every member in members { member.input.branches.has(member.witness) }
 
     if input.branches.is_empty() or ids.has(input.id) { return none }
     if members.last() is some(last) and last.input.run_time < input.run_time { return none }
@@ -147,9 +138,7 @@ pub fn Cover.restore(inputs: [Input]) -> Cover? {
   }
 
   for at in 0..members.size {
-    invariant are_made_of(members, inputs)
     invariant are_counted(holders, members) and is_slowest_first(members)
-    invariant every id: InputId { id_count(members, id) <= 1 }
     invariant every member in members { member.input.branches.has(member.witness) }
     invariant every i in 0..at { holders.get(members[i].witness) == 1 }
 

@@ -62,8 +62,5 @@ pub proof fn changed_byte_is_damage(wrapped: [u8], at: Size, byte: u8) {
   require is_intact(wrapped), at < wrapped.size, byte != wrapped[at]
   claim not is_intact(wrapped.with_item_at(at, byte))
 
-  if at >= 4 {
-    prove wrapped.with_item_at(at, byte)[4..] == wrapped[4..].with_item_at(at - 4, byte)
-    crc.crc32_shows_change(0, wrapped[4..], at - 4, byte)
-  }
+  if at >= 4 { crc.crc32_shows_change(0, wrapped[4..], at - 4, byte) }
 }

@@ -195,12 +195,6 @@ proof fn copy_is_identical(copied: Saved, saved: Saved) {
   prove every at, each in saved.targets {
     every i, one in each.corpus.favored { identical(copied.targets[at].corpus.favored[i], one) }
   }
-
-  prove every at, each in saved.targets {
-    identical(copied.targets[at].corpus.favored, each.corpus.favored)
-  }
-
-  prove every at, each in saved.targets { identical(copied.targets[at], each) }
 }
 
 fn Scheduler.saved(self, allowance: Trials) -> Saved {
@@ -237,8 +231,6 @@ fn Scheduler.restore(saved: Saved) -> Scheduler? {
   var targets = List<Target>()
   for at, each in saved.targets {
     invariant are_saved_as(targets, saved.targets[..at])
-    invariant every earlier in saved.targets[..at] { earlier.is_sound() }
-    invariant are_holding(targets, [])
 
     targets.push(try Target.restore(each))
   }
