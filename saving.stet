@@ -48,7 +48,7 @@ data Saved is Bytes {
   bonus_left: Trials,
 }
 
-// A scheduler could have been saved as this. Anyone can forge a checksum, so that's no proof.
+// A scheduler could have been saved as this. Its checksum can't show that, since it can be forged.
 spec fn Saved.is_sound(self) -> Bool {
   @budget.is_sound(@settings.budget)
     and @budget.allowance <= max_allowance
@@ -256,8 +256,7 @@ spec fn are_holding(targets: [Target], grants: [Grant]) -> Bool {
   }
 }
 
-// Counts the trials of the open grants as held again. A save leaves that out, so it can't be
-// forged.
+// Counts the trials of the open grants as held again, since a save leaves those totals out.
 fn hold_again(edit targets: List<Target>, grants: [Grant]) {
   proved require are_holding(targets, [])
   proved require every grant in grants { 0 <= Int(grant.target) < targets.size }

@@ -138,6 +138,17 @@ test "a forged save with any byte changed is refused, or gives a scheduler that 
   expect accepted > 2 * body.size
 }
 
+test "a forged time that no call could have passed in is refused" {
+  body = bytes.encode(sample().saved(0))
+  two_ms: List<u8> = [0x19, 0xd0, 0x07]
+  with_micros = body.replace(two_ms, concat([[u8(0x1f)], (u64(1) << 60).le_bytes()]))
+  expect Scheduler.resume(envelope.wrap(1, with_micros), none).favored(TargetId(0))[0].run_time
+    == (1 << 60) * 1us
+
+  too_long = body.replace(two_ms, concat([[u8(0x1f)], (u64(1) << each(61, 62, 63)).le_bytes()]))
+  expect Scheduler.resume(envelope.wrap(1, too_long), none) fails :damaged
+}
+
 test "a forged save of any bytes is refused" (body: List<u8>) {
   expect Scheduler.resume(envelope.wrap(1, body), none) fails :damaged
 }
