@@ -34,14 +34,16 @@
 - Trials that are too few for another round's minimums lengthen the last round, as more bonus.
 - If the budget can't pay every minimum share, the budget wins. It's shared a grant at a time, so a
   target may get nothing.
-- A minimum share is granted, and not necessarily run. Trials that are handed back aren't owed again.
+- A minimum share is granted, and not necessarily run. Trials that are handed back aren't owed
+  again.
 - Targets that are owed trials take turns: the one that has had the fewest in this round goes first.
 - Ties go to the older target, or the older input.
 - Branches and input ids belong to one target. The same number in two targets means two things.
 - The favored set has nothing to spare, but may not be the smallest possible. A dropped input only
   comes back if it's reported again.
 - An input that reaches a new branch and all of another's replaces it, however much slower it is.
-- A branch counts once in a report, however often it's listed. Redundant reports count toward rarity.
+- A branch counts once in a report, however often it's listed. Redundant reports count toward
+  rarity.
 - Only a new branch is a discovery, even a seed's. An input that's kept for being faster doesn't end
   a stall, and takes over the most trials of any input that it replaces. Those that workers hold
   count in full, even if they're handed back later.
@@ -57,8 +59,8 @@
 - The allowance shortens a grant, but not a share or a bonus, and has no say in when a round begins.
 - A resume skips an id for each trial of the allowance, even if it's told that fewer were run.
 - A target that has had 2^63 - 1 reports, as a forged save could say, is refused any more.
-- Damage is looked for first, then a newer format, then a bad count. So a save whose version has been
-  changed is damaged, and so is one that passes its checksum but breaks a rule.
+- Damage is looked for first, then a newer format, then a bad count. So a save whose version has
+  been changed is damaged, and so is one that passes its checksum but breaks a rule.
 - The sample harness also saves at each finding and at the end. When it resumes, it settles in full
   the grants that were open, and doesn't run them again.
 - The sample harness stops if it can't store a save, if its folder's save is damaged, or if another

@@ -22,6 +22,9 @@ vault       61144        16        1  drain the vault
 100000 trials in 35 rounds
 ```
 
+Add `-- FOLDER` to have it save there as it goes, with its inputs and findings. If it's killed, the
+same command carries on from its last save. It needs Rust 1.89 or later.
+
 ## Use it
 
 Add `stet_fuzzsched = { path = "dist/rust" }` to your dependencies. `cargo doc` describes each call.
@@ -62,12 +65,86 @@ scheduler and the saved inputs behind one lock, and save findings yourself, what
 Settle every grant, even a dead worker's, which `open_grants` lists. `set_paused` takes a target out
 of the rounds, and `favored`, `progress` and `target_progress` show how things stand.
 
+## Save it, and resume it
+
+`save(allowance)` returns the whole engagement as bytes, at any time, even with grants open.
+`Scheduler::resume` needs only those bytes.
+
+```rust
+use stet_fuzzsched::{stet::Micros, Next, Scheduler, Settings};
+
+fn main() -> Result<(), Box<dyn std::error::Error>> {
+    let mut scheduler = Scheduler::new(&Settings::with_defaults(10_000, 2_000))?;
+    let vault = scheduler.add_target(100)?;
+    scheduler.report(vault, &[1, 2, 7], Micros(250))?;
+
+    // Store this and your inputs, safely on disk, before you ask for more work.
+    let save = scheduler.save(500)?;
+    while let Next::Work(grant) = scheduler.next()? {
+        scheduler.settle(grant.id, grant.trials)?;
+    }
+    assert_eq!(scheduler.next()?, Next::SaveFirst); // Here you'd save again, and carry on.
+
+    // After a crash, load the latest save and the inputs that were stored with it.
+    let mut scheduler = Scheduler::resume(&save, None)?;
+    for grant in scheduler.open_grants()? {
+        scheduler.settle(grant.id, grant.trials)?; // Its worker may have run them all.
+    }
+    assert_eq!(scheduler.progress()?.spent, 500);
+    assert_eq!(scheduler.next()?, Next::SaveFirst);
+    Ok(())
+}
+```
+
+**The allowance** is the most trials that may be granted until the next save. It's from 0 to a
+trillion, and any other number is refused. It's cut to the trials that are available, and replaces
+any earlier one. Saving changes nothing else. Each grant comes out of the allowance, and is no
+larger than what's left of it. Trials that are handed back return to the budget, but not to the
+allowance. Once it's used up, a worker that would have got a grant gets `SaveFirst`, and nothing
+changes. The other answers come first. An engagement that has never been saved has no such limit.
+
+**Resuming** gives back the settings, targets, pauses, favored inputs and their ids, rarity,
+charges, stalls, the round and the open grants. There are three differences:
+
+- The save's whole allowance counts as spent, since it may have been run. If you know how many
+  trials were run under grants given after the save, pass `Some(count)`, and only those are spent. A
+  count below 0 or above the allowance, as it was cut, is refused. These trials count against no
+  target, input, share or bonus. Shares that were owed are still owed, as far as the budget goes.
+- No new grant has an id that could have been given after the save, and settling such a lost grant
+  is refused.
+- The allowance is 0 until you save again.
+
+So a planned stop is a save with an allowance of 0, and loses nothing. However often you crash, the
+trials run stay within the budget and no grant id is given twice, so long as you do your part:
+
+- **Store each save before any worker asks for more work.** If that fails, ask for none until
+  another has been stored.
+- **Resume from the latest save, in one process.** The library can't tell that a save is stale, or
+  has been resumed elsewhere too.
+- **Count truly.** Grants that were open at the save are open again, even if you settled them later.
+  Settle each with all that was ever run under it, or in full if you don't know. Don't run it
+  afresh.
+- **Keep your inputs as they were at the save.** Later reports are lost, and their input ids may be
+  given again. So an input that was dropped since is needed again, and one that was kept since
+  isn't. The sample harness writes the save, its inputs and its findings as one file.
+
+**Choosing an allowance.** It's what a crash can cost the budget, and it also sets how often you
+save. So take the trials that you run in the time that you could bear to lose. At 2,000 trials a
+second, 600,000 means a save every five minutes. Keep it well above `max_grant` times your workers,
+or you'll save for nearly every grant. Keep it well below the budget, or one crash with no count
+ends the engagement. Since reports aren't limited, save at once if there's one that you can't lose.
+
+**Bad bytes.** A save that's empty, cut short, lengthened or has a byte changed is refused as
+`Damaged`, and one from a newer format as `NewerFormat`. Saves aren't signed or encrypted. A forged
+one is refused if it breaks a rule, but one that only lies, say about the budget, is believed.
+
 ## How it decides
 
 - **What's favored.** An input is kept if it reaches a new branch, or can replace a slower favored
   one. Those that are then unnecessary are dropped, slowest first.
 - **Which target.** A round gives every active target its minimum share. Then each grant of the
-  round's bonus goes to the target that has had the fewest trials since it last reached a new branch.
+  round's bonus goes to the target that has had the fewest trials since it last reached a new
+  branch.
 - **Which input.** The favored one with the lowest (trials so far + 1) × run time × reports that
   reached its rarest branch. So a branch that's ten times as rare earns ten times the time.
 - **What can't run.** A grant that's settled with no trials used costs no budget, but counts in full
@@ -75,26 +152,23 @@ of the rounds, and `favored`, `progress` and `target_progress` show how things s
 - **How many trials.** At most `max_grant` (1,000), and as many as fit in `grant_time` (a second).
 
 With 65,900 branches and 1,100 favored inputs, a report of 1,000 branches took 9 to 16 µs, and a
-grant 13 µs. Both grow in step with the favored inputs: with 40,000, a grant took 1 ms.
+grant 13 µs. Both grow in step with the favored inputs: with 40,000, a grant took 1 ms. At the
+first size, a save of 3.3 MB took 35 ms, and resuming it 130 ms.
 [NOTES.md](NOTES.md) has the finer rules, and the open questions.
 
 ## If a call is aborted
 
 A refusal, or an argument that's out of range, changes nothing, and the scheduler carries on. An
 *abort* is different. It happens if a call passes a memory limit that you set with `stet::Limits`,
-or panics, which is proved to take 2^63 reports or grants. If the machine itself runs out of
+or panics, which is proved to take 2^63 grants with no save. If the machine itself runs out of
 memory, the process may end instead.
 
 An abort returns a `CallError`. If its `handles_closed` is true, the scheduler and all that it held
 are gone, and every later call on it returns `HandleClosed`, even `progress`. So you never get an
-answer from one that's half changed. To be able to carry on, keep your own count of trials:
-
-1. Make a new scheduler, whose budget leaves out the trials that were spent and those in open grants.
-2. Add the targets again, and report your saved inputs. Save them under their new ids.
-3. Throw the old grants away. Ids start again, so settling an old one could close a new one.
-
-Coverage survives that, but rarity, stalls and rounds start afresh.
-[hosts/rust/tests/abort.rs](hosts/rust/tests/abort.rs) shows it. The sample harness just stops.
+answer from one that's half changed. To carry on, resume from your latest save, as after a crash. If
+`save` ends with `AnswerLost`, the new allowance is in force but you have no bytes, so treat it as a
+save that couldn't be stored. [hosts/rust/tests/abort.rs](hosts/rust/tests/abort.rs) shows both. The
+sample harness just stops, and resumes when it's started again.
 
 ## What's proved
 
@@ -102,10 +176,10 @@ Coverage survives that, but rarity, stalls and rounds start afresh.
   reaches one that no other does. An input is credited with just the branches and the run time that
   were reported for it, and `favored` lists it once with those, under its own id.
 - **What to save.** An input is kept exactly when it reaches a new branch, or can replace a slower
-  one. It's then favored, under an id that its target has never used. `dropped` lists exactly the
-  inputs that stopped being favored, once each. So if you save what's kept and delete what's
-  dropped, you hold exactly the favored inputs. The counts `new_branches`, `branches_seen` and
-  `favored_inputs` are exact.
+  one. It's then favored, under an id that its target has never used, except in reports that a crash
+  lost. `dropped` lists exactly the inputs that stopped being favored, once each. So if you save
+  what's kept and delete what's dropped, you hold exactly the favored inputs. The counts
+  `new_branches`, `branches_seen` and `favored_inputs` are exact.
 - **Which input.** A grant is for the favored input with the lowest cost by the formula above,
   worked out exactly, at any size, and a tie goes to the older. So a rare branch is never passed
   over for an input with only commoner ones, if its own is no slower and has no more trials counted
@@ -118,17 +192,28 @@ Coverage survives that, but rarity, stalls and rounds start afresh.
   haven't paused it. A round only ends when every active target has been granted its minimum share.
   The next only begins if the budget can pay them all again, and starts with its whole bonus. No
   bonus is granted while an active target is owed, and those that are owed take turns. A budget
-  that's too small for the first round, or for a target that joins late, leaves shares short.
+  that's too small for the first round, or for a target that joins late, leaves shares short, and
+  so can the trials that a crash costs.
 - **Stalls.** A target only gets more than its minimum if no active target is less stalled. Its
   stall is the trials that were charged to it since it last reached a new branch, and those in its
   open grants. Nothing but a new branch resets it.
 - **Charges.** Settling a grant charges its target and its input with the trials that were run, or
   with all of them if none were, so no grant is free. Those counts stop at 2^63 - 1.
-- **Grants.** A worker gets at least one trial whenever a target is active and a trial is
-  available. It gets as many as `max_grant`, `grant_time`, the budget and what's left of the share
-  or the bonus allow.
-- **Panics.** No call panics, for any arguments that are in range, until a count of reports, grants
-  or rounds passes 2^63 - 1. That assumes that memory doesn't run out.
+- **Grants.** A worker gets at least one trial whenever a target is active, a trial is available and
+  the allowance isn't used up. It gets as many as `max_grant`, `grant_time`, the budget, the
+  allowance and what's left of the share or the bonus allow.
+- **Allowance.** A save sets it, cut to what's available, and changes nothing else. Each grant comes
+  out of it, and only a save raises it. `SaveFirst` is given exactly when it's all that's lacking.
+- **Resuming.** A save is accepted, unless the count is bad, and gives back all that's listed above,
+  with just those three differences. That assumes that no code can see a map's hash table.
+- **Crashes.** From one save to the next, trials spent and held grow by at most the allowance, and
+  each new grant's id is higher than those before it, and among those that a resume skips.
+- **Bad bytes.** A save that's cut short, lengthened or has one byte changed is refused as damaged.
+  Whatever the bytes, `resume` doesn't panic, and all of this list holds of a scheduler that it
+  returns, taking the save's word for what happened before.
+- **Panics.** No call panics, for any arguments that are in range, until a count of grants or rounds
+  passes 2^63 - 1, which can't happen once it has been saved or resumed. That assumes that memory
+  doesn't run out.
 
 The proofs are about one call at a time. Every call is proved to end, but not how soon.
 
@@ -137,8 +222,11 @@ The proofs are about one call at a time. Every call is proved to end, but not ho
 These are compared with a plain model, on small numbers and on huge ones: which inputs are dropped
 when there's a choice, and the order of each list. That the choices add up to ten times the time for
 a branch that's ten times as rare is tested on examples. That an engagement finishes beside work
-that can't run is tested on drawn cases. The Rust side is tested with up to eight threads, and with
-an abort, and it checks that long paths don't slow a grant down.
+that can't run is tested on drawn cases. So is what takes a series of calls: that a resumed
+scheduler goes on answering as the original would have, and that the trials really run over many
+crashes fit the budget. The Rust side is tested with up to eight threads, with an abort, and by
+killing the sample harness, though not with a power cut. It checks that long paths don't slow a
+grant down, and that a large save and resume each take under a second.
 
-The ranges of arguments are checked on every call. The library takes your word for branches, times
-and trials used.
+The ranges of arguments are checked on every call, and a save's contents on every resume. The
+library takes your word for branches, times and trials used.
