@@ -1,10 +1,14 @@
 # Notes
 
 ## Open questions
-- **What if grant ids run out?** A resume skips an id for each trial of the allowance, so nine
-  million crashes with an allowance of a trillion use up all 2^63. A save whose allowance is more
-  than the ids that are left is refused, though it's in range, since rules 8 and 10 outrank that. A
-  smaller one still works. The alternative is to cut the allowance silently.
+- **What if a cut goes below the trials that are already spent or held?** The ticket takes any
+  budget from 0 up, and keeps grants open, but rule 3 outranks it. So such a cut is refused, and the
+  refusal gives the lowest budget that would be accepted. The alternatives are to raise the number
+  silently, or to let rule 3 go, so that an engagement can be over its budget.
+- **Should a cut force a save?** A resume has only its save, so a crash undoes any change of budget
+  since, and the trials run could then pass a cut that was lost. Rule 10 can only hold a harness to
+  a cut that it has saved, and README.md says to save at once. The alternative is for a cut to use
+  up the allowance, which would get it saved at the next request for work, but no sooner.
 
 ## Rules that must always hold
 1. No branch is lost: a target's favored inputs together reach every branch reported for it.
@@ -26,12 +30,16 @@
 11. Resumed from a save with an allowance of 0, a scheduler answers every series of calls exactly as
     the original would have.
 12. No bytes, even forged ones, cause an abort, or give a scheduler that breaks these rules.
+13. Changing the budget loses nothing that was learned: targets, pauses, favored inputs and their
+    ids, rarity, charges, stalls and the round are as they were.
+14. Setting the budget to what it already is changes no later answer.
 
 ## Other rules
 - A target is active once it has a favored input, unless it's paused. An input that reaches no
   branch is never kept.
 - A target that becomes active during a round gets its minimum share in that round, and only once.
-- Trials that are too few for another round's minimums lengthen the last round, as more bonus.
+- Trials that are too few for another round's minimums lengthen the last round, as more bonus. A
+  top-up ends that round if it can pay them, and those trials don't come out of the next bonus.
 - If the budget can't pay every minimum share, the budget wins. It's shared a grant at a time, so a
   target may get nothing.
 - A minimum share is granted, and not necessarily run. Trials that are handed back aren't owed
@@ -57,7 +65,10 @@
 - With no bonus, a target whose minimum share is 0 gets nothing while the others' fill each round.
 - Grants never expire. One that's settled for more than it gave is refused, and stays open.
 - The allowance shortens a grant, but not a share or a bonus, and has no say in when a round begins.
+- A cut lowers the allowance to the trials that are still available, if it was more. A top-up never
+  raises it, even one that undoes a cut.
 - A resume skips an id for each trial of the allowance, even if it's told that fewer were run.
+- A save is refused if too few grant ids are left for its allowance. A smaller one may still fit.
 - A target that has had 2^63 - 1 reports, as a forged save could say, is refused any more.
 - Damage is looked for first, then a newer format, then a bad count. So a save whose version has
   been changed is damaged, and so is one that passes its checksum but breaks a rule.
