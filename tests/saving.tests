@@ -2,35 +2,11 @@
 import ../budget { Grant, GrantId }
 import ../corpus { Kept }
 import ../cover { InputId }
-import ../fuzzsched { Progress, Scheduler, Settings }
-import ../target { TargetId }
-
-const a = TargetId(0)
-const b = TargetId(1)
-
-fn seeded(settings: Settings, minimum_shares: [Size]) -> Scheduler {
-  var scheduler = Scheduler.new(settings)
-  for share in minimum_shares {
-    _ = scheduler.report(scheduler.add_target(share), [1], 100us)
-  }
-
-  scheduler
-}
-
-fn two_targets() -> Scheduler {
-  seeded(Settings { budget: 1000, bonus_per_round: 300, max_grant: 100 }, [50, 50])
-}
+import ../fuzzsched { Scheduler, Settings }
+import ./helpers { a, b, grant, round_one, seeded, two_targets }
 
 fn one_grant_budget() -> Scheduler {
   seeded(Settings { budget: 100, bonus_per_round: 0, max_grant: 100 }, [100])
-}
-
-fn grant(id: Int, target: TargetId, trials: Size, input: Int = 1) -> Grant {
-  Grant { id: GrantId(id), target, input: InputId(input), trials }
-}
-
-fn round_one(available: Size, held: Size, spent: Size) -> Progress {
-  Progress { round: 1, available, held, spent }
 }
 
 fn Scheduler.take_work(edit self) -> Grant {

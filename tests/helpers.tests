@@ -1,0 +1,29 @@
+// The engagement that the tickets' cases start from, and short ways to write what's expected.
+import ../budget { Grant, GrantId }
+import ../cover { InputId }
+import ../fuzzsched { Progress, Scheduler, Settings }
+import ../target { TargetId }
+
+pub const a = TargetId(0)
+pub const b = TargetId(1)
+
+pub fn seeded(settings: Settings, minimum_shares: [Size]) -> Scheduler {
+  var scheduler = Scheduler.new(settings)
+  for share in minimum_shares {
+    _ = scheduler.report(scheduler.add_target(share), [1], 100us)
+  }
+
+  scheduler
+}
+
+pub fn two_targets(budget: Size = 1000) -> Scheduler {
+  seeded(Settings { budget, bonus_per_round: 300, max_grant: 100 }, [50, 50])
+}
+
+pub fn grant(id: Int, target: TargetId, trials: Size, input: Int = 1) -> Grant {
+  Grant { id: GrantId(id), target, input: InputId(input), trials }
+}
+
+pub fn round_one(available: Size, held: Size, spent: Size) -> Progress {
+  Progress { round: 1, available, held, spent }
+}
