@@ -26,6 +26,23 @@ SettleError is Shown {
   }
 }
 
+// Why the budget wasn't changed. Nothing else has changed either.
+pub type BudgetError =
+  // It's below 0.
+  | negative(Int)
+  // It's less than the trials that are spent or held, which add up to `lowest`.
+  | too_low(budget: Trials, lowest: Trials)
+
+BudgetError is Shown {
+  fn text(self) -> Text {
+    match self {
+      :negative(budget) => "a budget is at least 0, and not {budget}"
+      :too_low(budget, lowest) =>
+        "the budget has to cover the {lowest} spent or held, and {budget} doesn't"
+    }
+  }
+}
+
 pub type Budget {
   pub readonly total: Trials,
   pub readonly available: Trials,
@@ -120,6 +137,19 @@ pub fn Budget.new(total: Trials) -> Budget {
   claim result.grants_given == 0 and result.allowance is none
 
   Budget { total, available: total }
+}
+
+// Only trials that are available can be cut, since the others have been run, or may be running.
+pub fn Budget.set_total(edit self, total: Int) fails BudgetError {
+  if total < 0 { fail :negative(total) }
+  lowest = @total - @available
+  if total < lowest { fail :too_low(total, lowest) }
+
+  @total = total
+  @available = total - lowest
+
+  // The allowance never rises here, since a resume only gives up what the save set aside.
+  if @allowance is some(left) { @allowance = min(left, @available) }
 }
 
 // The most trials that a grant could have now.

@@ -6,7 +6,7 @@ must only panic explicitly
 part saving
 
 import bytes { Bytes }
-import ./budget { Budget, Grant, GrantId, SavedBudget, SettleError }
+import ./budget { Budget, BudgetError, Grant, GrantId, SavedBudget, SettleError }
 import ./corpus { Corpus, Verdict }
 import ./cover { Branch, InputId, RunTime }
 import ./envelope
@@ -19,7 +19,7 @@ import ./usage { Trials, capped }
 pub type GrantSize = Int where it >= 1
 
 pub data Settings {
-  // The most trials that the engagement may run, over all its targets.
+  // The most trials that the engagement may run, over all its targets. `set_budget` changes it.
   budget: Trials,
 
   // A round gives each active target its minimum share, and then this many more trials to those
@@ -37,11 +37,11 @@ pub data Settings {
 pub type Next =
   // Run these trials, and then call `settle`.
   | work(Grant)
-  // Other workers hold all the trials that are left. Ask again when one of them has settled.
+  // Other workers hold all the trials that are left. Ask again after a `settle` or a top-up.
   | wait
   // There are trials left, but no target is active.
   | no_active_target
-  // The whole budget has been spent.
+  // The whole budget has been spent. There's only more work if `set_budget` raises it.
   | finished
   // There's work, but the allowance is used up. Call `save`, store the bytes, and ask again.
   | save_first
@@ -230,6 +230,14 @@ export fn Scheduler.set_paused(edit self, target: TargetId, is_paused: Bool) fai
 
   at = @position(target)
   @targets[at].is_paused = is_paused
+}
+
+// Sets a new total for the whole engagement, counted from its start, even if it has finished. It
+// can't be less than the trials that are spent or held. If you save the engagement, save again
+// now, or a crash would bring the old budget back.
+export fn Scheduler.set_budget(edit self, total: Int) fails BudgetError {
+  @budget.set_total(total)
+  @settings.budget = @budget.total
 }
 
 // Records the branches that one run of an input reached, in any order, and how long it took. Report

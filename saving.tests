@@ -28,6 +28,11 @@ test "a save in the first format is still written and read" {
   var original = sample()
   expect original.save(10) == first_format
   expect Scheduler.resume(first_format, 0).saved(0).targets == original.saved(0).targets
+
+  // These bytes are from before a budget could be changed.
+  var resumed = Scheduler.resume(first_format, 0)
+  resumed.set_budget(200)
+  expect resumed.progress() == Progress { round: 2, available: 191, held: 7, spent: 2 }
 }
 
 test "a save in a newer format is refused as that, whatever its body" {
