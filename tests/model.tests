@@ -167,6 +167,15 @@ fn Model.settle(edit self, grant: Grant, used: Int) {
   }
 }
 
+// Returns false if it's refused.
+fn Model.set_budget(edit self, total: Int) -> Bool {
+  now = @progress()
+  if now.spent + now.held > total { return false }
+  @settings.budget = total
+  if @allowance is some(left) { @allowance = min(left, @progress().available) }
+  true
+}
+
 fn Model.open_grants(self) -> List<Grant> {
   @history.filter(given => given.used is none).map(given => given.grant)
 }
@@ -181,6 +190,7 @@ type Step =
   | report(Few, List<Few>, Few)
   | next
   | settle(Few, Few)
+  | set_budget(Few)
 
 // These are added to a step's numbers, so that they can be huge and still be close together.
 data Offsets { branch: Int = 0, trials: Int = 0, micros: Int = 0 }
@@ -222,9 +232,28 @@ fn take_step(edit scheduler: Scheduler, edit model: Model, step: Step, offsets: 
         expect scheduler.settle(grant.id, used) fails :not_open(_)
       }
     }
+    :set_budget(pick) => {
+      now = model.progress()
+      (same, taken) = (model.settings.budget, now.spent + now.held)
+      totals = [-1, taken - 1, taken, taken + 1, taken + 9, same - 5, same, same + 20]
+      change_budget(edit scheduler, edit model, totals[pick])
+    }
   }
 
   expect_same_progress(scheduler, model)
+}
+
+fn change_budget(edit scheduler: Scheduler, edit model: Model, total: Int) {
+  if model.set_budget(total) {
+    scheduler.set_budget(total)
+  } else if total < 0 {
+    expect scheduler.set_budget(total) fails :negative(_)
+  } else {
+    expect scheduler.set_budget(total) fails :too_low(_, _)
+  }
+
+  expect_same_progress(scheduler, model)
+  expect_same_inputs(scheduler, model)
 }
 
 fn expect_same_progress(scheduler: Scheduler, model: Model) {
@@ -353,6 +382,28 @@ test "an engagement that's saved, stopped and crashed gets the model's answers" 
   }
 
   expect model.round > 1 and model.lost_trials > 0 and scheduler.next() == :finished
+}
+
+test "an engagement that's topped up, cut and crashed gets the model's answers" {
+  var rng = random.new(each(0..20))
+  var (scheduler, model) = start(small_settings(rng.below(20), rng.below(8)), Offsets {})
+  var stored = store(edit scheduler, edit model, 0), revivals = 0
+  for count in 0..1500 {
+    now = model.progress()
+    match rng.below(100) {
+      0..=7 => stored = store(edit scheduler, edit model, rng.below(20))
+      8 => (scheduler, model) = stored.resume(none)
+      9 => take_step(edit scheduler, edit model, :set_budget(rng.below(8)), Offsets {})
+      10..=12 => {
+        change_budget(edit scheduler, edit model, now.spent + rng.below(40))
+        if now.available + now.held == 0 and model.progress().available > 0 { revivals += 1 }
+      }
+      else =>
+        take_step(edit scheduler, edit model, random_step(edit rng), Offsets { branch: count / 50 })
+    }
+  }
+
+  expect model.round > 1 and revivals > 0
 }
 
 test "after a planned stop, any calls get the model's answers" (

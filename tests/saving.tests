@@ -182,7 +182,13 @@ test "a worker is only told to save if there's work, and no round begins until t
 type Few = Int where 0 <= it <= 7
 
 // A number picks among the grants that workers hold, or says how many trials.
-type Event = save(Few) | take_work | run(Few, Few) | settle(Few) | crash(has_count: Bool)
+type Event =
+  | save(Few)
+  | take_work
+  | run(Few, Few)
+  | settle(Few)
+  | set_budget(Few)
+  | crash(has_count: Bool)
 
 test "however it crashes, the trials run fit the budget, and no id is given twice" (
   budget: Few,
@@ -190,13 +196,15 @@ test "however it crashes, the trials run fit the budget, and no id is given twic
 ) {
   var scheduler = seeded(Settings { budget: 3 * budget, bonus_per_round: 2, max_grant: 3 }, [1, 2])
   var save = scheduler.save(5)
+  var total = 3 * budget, saved_total = total
 
   // These outlive a crash. `run` has the trials that were really run under each grant ever given.
   var run = Map<GrantId, Size>(), given_since_save = List<GrantId>()
   for event in events + events + events {
     open = scheduler.open_grants()
     match event {
-      :save(allowance) => (save, given_since_save) = (scheduler.save(allowance), [])
+      :save(allowance) =>
+        (save, saved_total, given_since_save) = (scheduler.save(allowance), total, [])
       :take_work => if scheduler.next() is :work(given) {
         expect run.put(given.id, 0) is none
         given_since_save.push(given.id)
@@ -209,7 +217,12 @@ test "however it crashes, the trials run fit the budget, and no id is given twic
         id = open[pick % open.size].id
         scheduler.settle(id, run[id])
       }
+      :set_budget(few) => {
+        scheduler.set_budget(3 * few) catch :too_low(_, _) { continue }
+        total = 3 * few
+      }
       :crash(has_count) => {
+        total = saved_total
         count = given_since_save.sum(id => run[id])
         scheduler = Scheduler.resume(save, if has_count { count } else { none })
         for id in given_since_save { expect scheduler.settle(id, 0) fails :not_open(_) }
@@ -218,6 +231,6 @@ test "however it crashes, the trials run fit the budget, and no id is given twic
 
     // Whatever could still be run has to fit too.
     unused = scheduler.open_grants().sum(held => held.trials - run[held.id])
-    expect run.values().sum() + unused + scheduler.progress().available <= 3 * budget
+    expect run.values().sum() + unused + scheduler.progress().available <= total
   }
 }
