@@ -1,7 +1,7 @@
 //! Checks what crosses between Rust and the library: answers, refusals and numbers out of range.
 use stet_fuzzsched::stet::{Error, Micros};
+use stet_fuzzsched::{BudgetError, ResumeError, SaveError};
 use stet_fuzzsched::{Grant, Next, Refusal, Scheduler, Settings, SettleError, TargetId, Verdict};
-use stet_fuzzsched::{ResumeError, SaveError};
 
 fn seeded(settings: &Settings, minimum_share: i64) -> (Scheduler, TargetId) {
     let mut scheduler = Scheduler::new(settings).unwrap();
@@ -116,4 +116,18 @@ fn a_refused_save_or_resume_arrives_as_its_own_type() {
         let short = Scheduler::resume(&save[..size], None).unwrap_err();
         assert!(matches!(short, Error::Failed(ResumeError::Damaged)));
     }
+}
+
+#[test]
+fn a_refused_budget_arrives_as_its_own_type() {
+    let (mut scheduler, _) = seeded(&Settings::with_defaults(100, 0), 10);
+    take_work(&mut scheduler);
+    let negative = scheduler.set_budget(-1).unwrap_err();
+    assert!(matches!(negative, Error::Failed(BudgetError::Negative(-1))));
+    assert_eq!(negative.to_string(), "a budget is at least 0, and not -1");
+
+    let too_low = scheduler.set_budget(9).unwrap_err();
+    assert!(matches!(too_low, Error::Failed(BudgetError::TooLow { budget: 9, lowest: 10 })));
+    assert_eq!(too_low.to_string(), "the budget has to cover the 10 spent or held, and 9 doesn't");
+    assert_eq!(scheduler.progress().unwrap().available, 90);
 }

@@ -89,6 +89,23 @@ fn many_inputs_and_open_grants_are_saved_and_resumed() {
     assert_eq!(resumed.open_grants().unwrap(), scheduler.open_grants().unwrap());
 }
 
+#[test]
+fn a_large_engagement_is_cut_and_topped_up_and_loses_nothing() {
+    let mut scheduler = Scheduler::new(&Settings::with_defaults(i64::MAX, 10_000)).unwrap();
+    let target = scheduler.add_target(100).unwrap();
+    for own in 1..=10_000 {
+        scheduler.report(target, &[0, own], Micros(100)).unwrap();
+        scheduler.next().unwrap();
+    }
+
+    let (before, held) = (scheduler.save(0).unwrap(), scheduler.progress().unwrap().held);
+    timed("a cut and a top-up", 100_000, || {
+        scheduler.set_budget(held).unwrap();
+        scheduler.set_budget(i64::MAX).unwrap();
+    });
+    assert_eq!(scheduler.save(0).unwrap(), before);
+}
+
 /// The median time of a grant, among seeds that share `shared` branches and have one of their own.
 fn grant_time(run_times: &[i64], shared: u64, earlier_grants: u32) -> Duration {
     let mut scheduler = Scheduler::new(&Settings::with_defaults(i64::MAX, 10_000)).unwrap();
