@@ -56,7 +56,8 @@ pub type Budget {
   // **Budget.** No trial appears or vanishes.
   claim @available + @open.values().sum(grant => grant.trials) + @spent == @total
   claim every id, grant in @open { grant.id == id and Int(id) <= @grants_given }
-  claim every method { @total == old @total and @grants_given >= old @grants_given }
+  claim every method except [set_total] { @total == old @total }
+  claim every method { @grants_given >= old @grants_given }
 
   // **Allowance.** There are trials for all of it, and ids for as many grants as it could make.
   claim if @allowance is some(left) {
@@ -102,6 +103,9 @@ pub proof fn held_is_part_of_all(grants: [Grant], target: TargetId, input: Input
   claim trials_for(grants, target) <= grants.sum(grant => grant.trials)
   claim trials_on(grants, target, input) <= grants.sum(grant => grant.trials)
 }
+
+// The trials that are spent, and those that workers hold.
+pub spec fn Budget.taken(self) -> Int { @spent + @open.values().sum(grant => grant.trials) }
 
 // The trials in a target's open grants.
 pub spec fn Budget.held_for(self, target: TargetId) -> Int { trials_for(@open.values(), target) }

@@ -89,16 +89,16 @@ pub type Scheduler {
   // **Budget.** The trials that are spent, and those that workers hold, never exceed the budget.
   claim @budget.spent + @budget.open.values().sum(grant => grant.trials) <= @settings.budget
   claim @budget.total == @settings.budget
-  claim every method { @settings == old @settings }
+  claim every method except [set_budget] { @settings == old @settings }
   claim every method except [add_target] { @targets.size == (old @targets).size }
-  claim every method except [next, settle, save] { identical(@budget, old @budget) }
+  claim every method except [next, settle, save, set_budget] { identical(@budget, old @budget) }
 
   // **Crashes.** Until the next save, no call can use a trial or an id that the last one didn't set
   // aside, and those are what a resume gives up.
   claim every method except [save] {
     if old @budget.allowance is some(had) {
       @budget.allowance is some(left)
-        and left - @budget.available <= had - old @budget.available
+        and @budget.taken() + left <= (old @budget).taken() + had
         and @budget.grants_given + left <= old @budget.grants_given + had
     }
   }
@@ -236,6 +236,28 @@ export fn Scheduler.set_paused(edit self, target: TargetId, is_paused: Bool) fai
 // can't be less than the trials that are spent or held. If you save the engagement, save again
 // now, or a crash would bring the old budget back.
 export fn Scheduler.set_budget(edit self, total: Int) fails BudgetError {
+  claim never panics
+  claim terminates
+
+  // **Budget.** It's refused just when the trials that are spent or held wouldn't fit.
+  claim if total < 0 {
+    fails :negative(_)
+  } else if total < (old @budget).taken() {
+    fails :too_low(_, lowest) and lowest == (old @budget).taken()
+  } else {
+    succeeds
+      and @settings == Settings { ..old @settings, budget: total }
+      and @budget.available == old @budget.available + total - old @settings.budget
+  }
+
+  // Nothing that was learned is lost, and no trial that's spent or held is forgotten.
+  claim identical(self, Scheduler { ..old self, settings: @settings, budget: @budget })
+  claim @budget.spent == old @budget.spent and identical(@budget.open, old @budget.open)
+  claim if fails or total == old @settings.budget { identical(self, old self) }
+
+  // **Allowance.** It's cut to the trials that are available, and is never raised.
+  claim @budget.allowance == (old @budget.allowance).map(left => min(left, @budget.available))
+
   @budget.set_total(total)
   @settings.budget = @budget.total
 }
