@@ -26,7 +26,8 @@
 8. Nothing that a harness passes in makes a call panic, since that would cost it the scheduler.
 9. A target or an input that can't run never keeps the others from their turn.
 10. If a harness always resumes from its latest save, and counts truly, then however often it
-    crashes, the trials run never exceed the budget, and no grant id is given twice.
+    crashes, the trials run never exceed the budget, and no grant id is given twice. After a resume,
+    the budget is the one in that save.
 11. Resumed from a save with an allowance of 0, a scheduler answers every series of calls exactly as
     the original would have.
 12. No bytes, even forged ones, cause an abort, or give a scheduler that breaks these rules.

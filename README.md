@@ -65,6 +65,45 @@ scheduler and the saved inputs behind one lock, and save findings yourself, what
 Settle every grant, even a dead worker's, which `open_grants` lists. `set_paused` takes a target out
 of the rounds, and `favored`, `progress` and `target_progress` show how things stand.
 
+## Top it up, or cut it short
+
+`set_budget(total)` sets a new budget at any time, even with grants open or after the end. The
+number is the total for the whole engagement, counted from its start, and isn't an amount to add.
+
+```rust
+use stet_fuzzsched::{stet::Micros, Next, Scheduler, Settings};
+
+fn main() -> Result<(), Box<dyn std::error::Error>> {
+    let mut scheduler = Scheduler::new(&Settings::with_defaults(10_000, 2_000))?;
+    let vault = scheduler.add_target(100)?;
+    scheduler.report(vault, &[1, 2, 7], Micros(250))?;
+    while let Next::Work(grant) = scheduler.next()? {
+        scheduler.settle(grant.id, grant.trials)?;
+    }
+    assert_eq!(scheduler.next()?, Next::Finished);
+
+    // The client buys 5,000 more. If you keep saves, save now, and then start your workers again.
+    scheduler.set_budget(15_000)?;
+    assert_eq!(scheduler.progress()?.available, 5_000);
+    assert!(matches!(scheduler.next()?, Next::Work(_)));
+
+    // The client calls it off. This is the lowest budget that's accepted.
+    let now = scheduler.progress()?;
+    scheduler.set_budget(now.spent + now.held)?;
+    assert_eq!(scheduler.next()?, Next::Wait);
+    Ok(())
+}
+```
+
+The trials available rise or fall by the difference at once. Nothing that was learned is lost, and
+open grants are settled as usual. A finished engagement carries on in the same round, with any
+shares that were left short and then the rest of its bonus. Workers that were told `Wait` or
+`Finished` have to ask again.
+
+A budget below 0 is refused as `Negative`. One below the trials that are spent or held is refused as
+`TooLow`, which gives the lowest that would do. A refusal changes nothing, so the old budget is
+still being granted. To cut into held trials, have their workers stop and settle first.
+
 ## Save it, and resume it
 
 `save(allowance)` returns the whole engagement as bytes, at any time, even with grants open.
@@ -102,6 +141,7 @@ any earlier one. Saving changes nothing else. Each grant comes out of the allowa
 larger than what's left of it. Trials that are handed back return to the budget, but not to the
 allowance. Once it's used up, a worker that would have got a grant gets `SaveFirst`, and nothing
 changes. The other answers come first. An engagement that has never been saved has no such limit.
+A new budget never raises the allowance, but cuts it if fewer trials are then available.
 
 **Resuming** gives back the settings, targets, pauses, favored inputs and their ids, rarity,
 charges, stalls, the round and the open grants. There are three differences:
@@ -119,6 +159,8 @@ trials run stay within the budget and no grant id is given twice, so long as you
 
 - **Store each save before any worker asks for more work.** If that fails, ask for none until
   another has been stored.
+- **Save as soon as you change the budget.** A save holds the budget as it then stood, so a crash
+  undoes a later change. A cut that's lost no longer limits the trials.
 - **Resume from the latest save, in one process.** The library can't tell that a save is stale, or
   has been resumed elsewhere too.
 - **Count truly.** Grants that were open at the save are open again, even if you settled them later.
@@ -188,12 +230,15 @@ sample harness just stops, and resumes when it's started again.
   counted against any input that it replaces, held ones included.
 - **Budget.** Trials spent and trials held never add up to more than the budget. Settling returns
   exactly the unused trials, and a grant can't be settled twice, or for more than it gave.
+- **Changing the budget.** A new budget is accepted exactly when it covers the trials that are spent
+  or held. Those available move by the difference, the allowance is cut to them, and nothing else
+  changes. A budget that's refused, or is the same as before, changes nothing at all.
 - **Minimum shares.** A target is active exactly when a branch has been reported for it and you
   haven't paused it. A round only ends when every active target has been granted its minimum share.
   The next only begins if the budget can pay them all again, and starts with its whole bonus. No
   bonus is granted while an active target is owed, and those that are owed take turns. A budget
   that's too small for the first round, or for a target that joins late, leaves shares short, and
-  so can the trials that a crash costs.
+  so can a cut, or the trials that a crash costs.
 - **Stalls.** A target only gets more than its minimum if no active target is less stalled. Its
   stall is the trials that were charged to it since it last reached a new branch, and those in its
   open grants. Nothing but a new branch resets it.
@@ -224,9 +269,9 @@ when there's a choice, and the order of each list. That the choices add up to te
 a branch that's ten times as rare is tested on examples. That an engagement finishes beside work
 that can't run is tested on drawn cases. So is what takes a series of calls: that a resumed
 scheduler goes on answering as the original would have, and that the trials really run over many
-crashes fit the budget. The Rust side is tested with up to eight threads, with an abort, and by
-killing the sample harness, though not with a power cut. It checks that long paths don't slow a
-grant down, and that a large save and resume each take under a second.
+crashes and changes of budget fit the one in force. The Rust side is tested with up to eight
+threads, with an abort, and by killing the sample harness, though not with a power cut. It checks
+that long paths don't slow a grant down, and that a large save and resume each take under a second.
 
 The ranges of arguments are checked on every call, and a save's contents on every resume. The
 library takes your word for branches, times and trials used.
