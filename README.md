@@ -222,37 +222,41 @@ sample harness just stops, and resumes when it's started again.
   lost. `dropped` lists exactly the inputs that stopped being favored, once each. So if you save
   what's kept and delete what's dropped, you hold exactly the favored inputs. The counts
   `new_branches`, `branches_seen` and `favored_inputs` are exact.
-- **Which input.** A grant is for the favored input with the lowest cost by the formula above,
-  worked out exactly, at any size, and a tie goes to the older. So a rare branch is never passed
-  over for an input with only commoner ones, if its own is no slower and has no more trials counted
-  against it. Each report counts once for each of its branches, and an input's trials are those that
-  are held on it or were charged to it. One that's kept for being faster starts with the most that
-  counted against any input that it replaces, held ones included.
+- **Which input.** A grant is for its target's favored input with the lowest cost, by the formula in
+  "How it decides", worked out exactly. A tie goes to the older. So an input with a rare branch is
+  never passed over for one with only commoner branches, unless it's slower or has had more trials.
+  Each report counts once for each of its branches. An input's trials are those that workers hold on
+  it, and those charged to it. One that's kept for being faster starts with the most trials of any
+  input that it replaces.
 - **Budget.** Trials spent and trials held never add up to more than the budget. Settling returns
   exactly the unused trials, and a grant can't be settled twice, or for more than it gave.
 - **Changing the budget.** A new budget is accepted exactly when it covers the trials that are spent
   or held. Those available move by the difference, the allowance is cut to them, and nothing else
   changes. A budget that's refused, or is the same as before, changes nothing at all.
 - **Minimum shares.** A target is active exactly when a branch has been reported for it and you
-  haven't paused it. A round only ends when every active target has been granted its minimum share.
-  The next only begins if the budget can pay them all again, and starts with its whole bonus. No
-  bonus is granted while an active target is owed, and those that are owed take turns. A budget
-  that's too small for the first round, or for a target that joins late, leaves shares short, and
-  so can a cut, or the trials that a crash costs.
+  haven't paused it. A round only ends when every active target has been granted its minimum share,
+  whether or not those trials were run. The next only begins if the budget can pay them all again,
+  and starts with its whole bonus. No bonus is granted while an active target is owed, and those
+  that are owed take turns. The last round can still give a target less than its share, or nothing:
+  if the budget was too small from the start, if a target joins or is unpaused late, or after a cut
+  or a crash.
 - **Stalls.** A target only gets more than its minimum if no active target is less stalled. Its
   stall is the trials that were charged to it since it last reached a new branch, and those in its
   open grants. Nothing but a new branch resets it.
-- **Charges.** Settling a grant charges its target and its input with the trials that were run, or
-  with all of them if none were, so no grant is free. Those counts stop at 2^63 - 1.
+- **Charges.** Settling a grant charges its target with the trials that were run, or with all of
+  them if none were. It charges its input too, if that's still favored. Those counts stop at
+  2^63 - 1.
 - **Grants.** A worker gets at least one trial whenever a target is active, a trial is available and
   the allowance isn't used up. It gets as many as `max_grant`, `grant_time`, the budget, the
   allowance and what's left of the share or the bonus allow.
 - **Allowance.** A save sets it, cut to what's available, and changes nothing else. Each grant comes
   out of it, and only a save raises it. `SaveFirst` is given exactly when it's all that's lacking.
-- **Resuming.** A save is accepted, unless the count is bad, and gives back all that's listed above,
-  with just those three differences. That assumes that no code can see a map's hash table.
-- **Crashes.** From one save to the next, trials spent and held grow by at most the allowance, and
-  each new grant's id is higher than those before it, and among those that a resume skips.
+- **Resuming.** A save that the library wrote is accepted, unless you pass a bad count. It gives
+  back all that "Save it, and resume it" lists, with just the three differences given there. The
+  proof assumes that two maps behave alike if they have the same entries in the same order.
+- **Crashes.** From one save to the next, trials spent and held grow by at most the allowance. Each
+  grant's id is higher than those before it, and a resume skips every id that could have been given
+  since its save.
 - **Bad bytes.** A save that's cut short, lengthened or has one byte changed is refused as damaged.
   Whatever the bytes, `resume` doesn't panic, and all of this list holds of a scheduler that it
   returns, taking the save's word for what happened before.
@@ -260,18 +264,25 @@ sample harness just stops, and resumes when it's started again.
   passes 2^63 - 1, which can't happen once it has been saved or resumed. That assumes that memory
   doesn't run out.
 
-The proofs are about one call at a time. Every call is proved to end, but not how soon.
+The proofs are about one call at a time, and leave out the Rust wrapper and the sample harness.
+Every call is proved to end, but not how soon.
+
+**It isn't proved that work which can't run lets the rest have their turn,** only that it's charged.
+Today one such input can take all of its target's grants for the rest of an engagement, and one such
+target can hold up the last trials for millions of grants. [REVIEWS.md](REVIEWS.md) has the cases.
 
 ## What's only tested, or checked at run time
 
-These are compared with a plain model, on small numbers and on huge ones: which inputs are dropped
-when there's a choice, and the order of each list. That the choices add up to ten times the time for
-a branch that's ten times as rare is tested on examples. That an engagement finishes beside work
-that can't run is tested on drawn cases. So is what takes a series of calls: that a resumed
-scheduler goes on answering as the original would have, and that the trials really run over many
-crashes and changes of budget fit the one in force. The Rust side is tested with up to eight
-threads, with an abort, and by killing the sample harness, though not with a power cut. It checks
-that long paths don't slow a grant down, and that a large save and resume each take under a second.
+- **Against a plain model,** on small numbers and huge ones: which inputs are dropped when there's a
+  choice, and the order of each list.
+- **On examples:** that a branch that's ten times as rare ends up with ten times the time.
+- **On random cases:** that a resumed scheduler goes on answering as the original would have, and
+  that the trials really run, over many crashes and changes of budget, fit the budget in force. Also
+  that an engagement finishes beside work that can't run, but only with budgets up to 255, and with
+  no reports but the seeds'.
+- **From Rust:** up to eight threads, an abort, and killing the sample harness, though not a power
+  cut. Also that long paths don't slow a grant down, and that a large save and resume each take
+  under a second.
 
 The ranges of arguments are checked on every call, and a save's contents on every resume. The
 library takes your word for branches, times and trials used.
