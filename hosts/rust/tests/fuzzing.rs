@@ -64,3 +64,22 @@ fn a_deep_bug_is_found_beside_a_stalled_target() {
 
     assert!(engagement.targets[&vault].finding.as_ref().unwrap().starts_with(BACK_DOOR));
 }
+
+#[test]
+fn a_contract_that_keeps_discovering_runs_more_trials_than_a_stalled_one() {
+    let wide = Contract {
+        name: "wide",
+        call: |input, branches| {
+            let bytes = input.iter().take(32).zip(0..);
+            branches.extend(bytes.map(|(&byte, at)| at * 256 + u64::from(byte)));
+            false
+        },
+    };
+
+    let mut engagement = Engagement::new(&Settings::with_defaults(100_000, 4_000)).unwrap();
+    let ids = [REGISTRY, wide].map(|each| engagement.add(each, 200, &[b'.'; 32]).unwrap());
+    let engagement = engagement.fuzz(4).unwrap();
+
+    let [stalled, busy] = ids.map(|id| engagement.targets[&id].trials_run);
+    assert!(busy > stalled, "it ran {busy}, and the registry {stalled}");
+}
