@@ -1,23 +1,40 @@
 // Runs engagements whose workers stop at a discovery, and hand back the rest of the grant.
-import ../budget { Grant }
 import ../fuzzsched { Scheduler, Settings }
 import ./helpers { b, seeded }
 
-// Runs an engagement to its end, and returns the trials that B ran. Every `period` of those reach a
-// new branch, and no other target finds anything. Of the workers' grants, the oldest is run first.
-fn trials_of_b(take scheduler: Scheduler, period: Int, workers: Int) -> Int {
-  var open = Deque<Grant>(), run = 0
-  loop {
-    while open.size < workers and scheduler.next() is :work(grant) { open.push_back(grant) }
-    grant = open.pop_front() else break
-    var used = grant.trials
-    if grant.target == b {
-      used = min(used, period - run % period)
-      run += used
-      if run % period == 0 { _ = scheduler.report(b, [u64(1 + run)], 100us) }
-    }
+// How a harness runs its grants, oldest first.
+data Harness {
+  workers: Int = 1,
 
-    scheduler.settle(grant.id, used)
+  // It settles this many before it asks for more.
+  batch: Int = 1,
+  stops_early: Bool = true,
+
+  // It's stopped and resumed each time that its workers have been given work.
+  restarts: Bool = false,
+}
+
+// Runs an engagement to its end, and returns the trials that B ran. Every `period` of those reach a
+// new branch, and no other target finds anything.
+fn Harness.trials_of_b(self, start: Scheduler, period: Int) -> Int {
+  var scheduler = copy start, run = 0
+  loop {
+    if @restarts { _ = scheduler.save(1_000_000) }
+    while scheduler.open_grants().size < @workers and scheduler.next() is :work(_) {}
+    if @restarts { scheduler = Scheduler.resume(scheduler.save(0), none) }
+    open = scheduler.open_grants()
+    if open.is_empty() { break }
+
+    for grant in open.first_items(@batch) {
+      var used = grant.trials
+      if grant.target == b {
+        if @stops_early { used = min(used, period - run % period) }
+        if (run + used) / period > run / period { _ = scheduler.report(b, [u64(2 + run)], 100us) }
+        run += used
+      }
+
+      scheduler.settle(grant.id, used)
+    }
   }
 
   expect scheduler.next() == :finished
@@ -26,10 +43,38 @@ fn trials_of_b(take scheduler: Scheduler, period: Int, workers: Int) -> Int {
 
 test "a target that keeps discovering runs most of the trials, beside a stalled one" {
   scheduler = seeded(Settings { budget: 100_000, bonus_per_round: 4000 }, [200, 200])
-  expect trials_of_b(scheduler, period: 20, workers: each(1, 8)) >= 75_000
+  expect Harness { workers: each(1, 8) }.trials_of_b(scheduler, period: 20) >= 75_000
 }
 
 test "with no bonus, a target that keeps discovering runs about as many as a stalled one" {
   scheduler = seeded(Settings { budget: 100_000, bonus_per_round: 0 }, [1000, 1000])
-  expect trials_of_b(scheduler, period: 20, workers: each(1, 8)) >= 40_000
+  expect Harness { workers: each(1, 8) }.trials_of_b(scheduler, period: 20) >= 40_000
+}
+
+type Workers = Int where 1 <= it <= 8
+type Period = Int where 2 <= it <= 12
+type Share = Int where 0 <= it <= 20
+
+test "stopping early at a discovery doesn't cost a target its part of the budget" (
+  shares: [Share; 3],
+  bonus: Share,
+  period: Period,
+  workers: Workers,
+  batch: Workers,
+) {
+  settings = Settings { budget: 1500, bonus_per_round: bonus, max_grant: 10 }
+  start = seeded(settings, shares.map(share => Size(share)))
+  stopping = Harness { workers, batch }
+  part = Harness { ..stopping, stops_early: false }.trials_of_b(start, period)
+
+  // The budget can end anywhere in a round, and among the grants that are open.
+  leeway = shares.sum() + bonus + workers * 10
+  expect (stopping.trials_of_b(start, period) - part).abs() <= leeway
+}
+
+test "restarts don't change what a target runs when its workers stop early" {
+  start = seeded(Settings { budget: 600, bonus_per_round: each(0, 15), max_grant: 10 }, [12, 12])
+  steady = Harness { workers: 8, batch: each(1, 8) }
+  expect Harness { ..steady, restarts: true }.trials_of_b(start, period: 3)
+    == steady.trials_of_b(start, period: 3)
 }
