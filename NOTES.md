@@ -34,6 +34,7 @@
 13. Changing the budget loses nothing that was learned: targets, pauses, favored inputs and their
     ids, rarity, charges, stalls and the round are as they were.
 14. Setting the budget to what it already is changes no later answer.
+15. Stopping early at a discovery doesn't cost a target its part of the budget.
 
 ## Other rules
 - A target is active once it has a favored input, unless it's paused. An input that reaches no
@@ -43,8 +44,11 @@
   top-up ends that round if it can pay them, and those trials don't come out of the next bonus.
 - If the budget can't pay every minimum share, the budget wins. It's shared a grant at a time, so a
   target may get nothing.
-- A minimum share is granted, and not necessarily run. Trials that are handed back aren't owed
-  again.
+- A minimum share is granted, and not necessarily run. Trials that are handed back are only owed
+  again after a discovery, which may be another worker's on the same target.
+- Those trials are added to the round that's under way, even if they came from an earlier one. A
+  paused target loses them when that round ends.
+- A grant that's open in a save from the first format returns nothing to a share or the bonus.
 - Targets that are owed trials take turns: the one that has had the fewest in this round goes first.
 - Ties go to the older target, or the older input.
 - Branches and input ids belong to one target. The same number in two targets means two things.

@@ -179,6 +179,7 @@ ends the engagement. Since reports aren't limited, save at once if there's one t
 **Bad bytes.** A save that's empty, cut short, lengthened or has a byte changed is refused as
 `Damaged`, and one from a newer format as `NewerFormat`. Saves aren't signed or encrypted. A forged
 one is refused if it breaks a rule, but one that only lies, say about the budget, is believed.
+Saves are written in the second format, and those in the first are still read.
 
 ## How it decides
 
@@ -189,6 +190,10 @@ one is refused if it breaks a rule, but one that only lies, say about the budget
   branch.
 - **Which input.** The favored one with the lowest (trials so far + 1) × run time × reports that
   reached its rarest branch. So a branch that's ten times as rare earns ten times the time.
+- **Stopping early.** If a target reaches a new branch while a grant is open, and some of the
+  grant's trials were run, the rest go back to the share or the bonus that they came from. So report
+  a discovery before you settle. A grant that's cut short with no discovery loses the rest of its
+  turn.
 - **What can't run.** A grant that's settled with no trials used costs no budget, but counts in full
   against its input and its target, so the others still get their turn.
 - **How many trials.** At most `max_grant` (1,000), and as many as fit in `grant_time` (a second).
@@ -240,6 +245,7 @@ sample harness just stops, and resumes when it's started again.
   that are owed take turns. The last round can still give a target less than its share, or nothing:
   if the budget was too small from the start, if a target joins or is unpaused late, or after a cut
   or a crash.
+- **Early stops.** Trials go back to a share or to the bonus exactly as "Stopping early" says.
 - **Stalls.** A target only gets more than its minimum if no active target is less stalled. Its
   stall is the trials that were charged to it since it last reached a new branch, and those in its
   open grants. Nothing but a new branch resets it.
@@ -277,9 +283,10 @@ target can hold up the last trials for millions of grants. [REVIEWS.md](REVIEWS.
   choice, and the order of each list.
 - **On examples:** that a branch that's ten times as rare ends up with ten times the time.
 - **On random cases:** that a resumed scheduler goes on answering as the original would have, and
-  that the trials really run, over many crashes and changes of budget, fit the budget in force. Also
-  that an engagement finishes beside work that can't run, but only with budgets up to 255, and with
-  no reports but the seeds'.
+  that the trials really run, over many crashes and changes of budget, fit the budget in force. That
+  a target whose workers stop early runs about as many trials as if they hadn't. Also that an
+  engagement finishes beside work that can't run, but only with budgets up to 255, and with no
+  reports but the seeds'.
 - **From Rust:** up to eight threads, an abort, and killing the sample harness, though not a power
   cut. Also that long paths don't slow a grant down, and that a large save and resume each take
   under a second.

@@ -5,7 +5,7 @@
 // one would call its saves damaged.
 import crc
 
-pub const current_version: u32 = 1
+pub const current_version: u32 = 2
 const header_size = 16
 
 pub type Contents { pub version: u32, pub body: [u8] }

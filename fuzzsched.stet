@@ -78,6 +78,12 @@ pub data TargetProgress {
   trials_since_discovery: Trials,
 }
 
+// The part of a round that a grant's trials came out of. The last round can run on past both.
+type Source = share | bonus | leftover
+
+// How things stood when a grant was given, which settling it has to know.
+data Origin { source: Source, branches_seen: Size }
+
 // Schedules one engagement. The workers share it, and the harness keeps the inputs' bytes.
 pub type Scheduler {
   settings: Settings,
@@ -85,6 +91,9 @@ pub type Scheduler {
   targets: List<Target> = [],
   round: Int = 1,
   bonus_left: Trials,
+
+  // Each open grant has one, unless it was resumed from a save in the first format.
+  origins: Map<GrantId, Origin> = Map(),
 }
   // **Budget.** The trials that are spent, and those that workers hold, never exceed the budget.
   claim @budget.spent + @budget.open.values().sum(grant => grant.trials) <= @settings.budget
@@ -104,17 +113,17 @@ pub type Scheduler {
   }
   claim every method except [next] { @budget.grants_given == old @budget.grants_given }
 
-  // Nothing is ever larger than it was set to be.
-  claim @bonus_left <= @settings.bonus_per_round
-  claim every each in @targets { each.owed <= each.minimum_share }
+  // A grant's origin is kept as it was, until the grant is settled.
+  claim every id, _ in @origins { @budget.open.has(id) }
+  claim every method except [next, settle] { identical(@origins, old @origins) }
 
   // No round is without a grant, so the ids that a save sets aside keep rounds in range too.
   claim 1 <= @round <= @budget.grants_given + 1
 
   // **Minimum share.** Only `next` can end a round, or lower what a target is owed.
-  claim every method except [next] {
-    @round == old @round
-      and @bonus_left == old @bonus_left
+  claim every method except [next] { @round == old @round }
+  claim every method except [next, settle] {
+    @bonus_left == old @bonus_left
       and every at, was in old @targets { at < @targets.size and @targets[at].owed == was.owed }
   }
   claim every method {
@@ -473,6 +482,18 @@ export fn Scheduler.next(edit self) -> Next {
     }
   }
 
+  // **Early stops.** Its origin is noted truly, and the other grants keep theirs.
+  claim if result is :work(grant) {
+    served = was[Int(grant.target)]
+    due = served.due(@round != old @round)
+    bonus = if @round != old @round { @settings.bonus_per_round } else { old @bonus_left }
+    @origins.get(grant.id) is some(origin)
+      and (origin.source is :share) == (due > 0)
+      and (origin.source is :bonus) == (due == 0 and bonus > 0)
+      and origin.branches_seen == served.corpus.branches_hit()
+      and every id: GrantId { id == grant.id or @origins.get(id) == (old @origins).get(id) }
+  }
+
   // The trials count against that input, and no other.
   claim if result is :work(grant) {
     every at, each in was {
@@ -497,23 +518,27 @@ export fn Scheduler.next(edit self) -> Next {
   edit chosen = @targets[at]
   (input, run_time) = chosen.corpus.choose()
   var trials = min(@settings.grant_size(run_time), @budget.grantable())
+  var source = Source.leftover
   if chosen.owed > 0 {
-    trials = min(trials, chosen.owed)
+    (source, trials) = (:share, min(trials, chosen.owed))
     chosen.owed -= trials
   } else if @bonus_left > 0 {
-    trials = min(trials, @bonus_left)
+    (source, trials) = (:bonus, min(trials, @bonus_left))
     @bonus_left -= trials
   }
 
   proof budget.held_is_in_budget(@budget, TargetId(at), input)
   chosen.corpus.hold(input, trials)
   chosen.since_discovery.hold(trials)
-  :work(@budget.grant(TargetId(at), input, trials))
+  given = @budget.grant(TargetId(at), input, trials)
+  @origins[given.id] = Origin { source, branches_seen: chosen.corpus.branch_count() }
+  :work(given)
 }
 
 // Closes a grant, of which `used` trials were run, and returns the rest to the budget. Every
 // grant has to be settled, even if its worker has died. If none were run, its input and its target
-// still lose their place in the line, as if all had been.
+// still lose their place in the line, as if all had been. If you stop at a discovery, report it
+// first, and the rest then goes back to the share or the bonus that it came from.
 export fn Scheduler.settle(edit self, grant: GrantId, used: Trials) fails SettleError {
   claim never panics
   claim terminates
@@ -529,6 +554,26 @@ export fn Scheduler.settle(edit self, grant: GrantId, used: Trials) fails Settle
 
   // **Allowance.** They don't come back to that.
   claim @budget.allowance == old @budget.allowance
+
+  // **Early stops.** If its target has made a discovery, a grant that ran only costs its share or
+  // the bonus what it ran. No other trials go back to either.
+  claim if succeeds and (old @budget).open.get(grant) is some(given) {
+    origin = (old @origins).get(grant)
+    seen = (old @targets)[Int(given.target)].corpus.branches_hit()
+    rest = if used > 0 and seen > (origin?.branches_seen else seen) {
+      given.trials - used
+    } else {
+      0
+    }
+
+    @bonus_left == capped(old @bonus_left + if origin?.source == :bonus { rest } else { 0 })
+      and every at, was in old @targets {
+        is_own_share = at == Int(given.target) and origin?.source == :share
+        @targets[at].owed == capped(was.owed + if is_own_share { rest } else { 0 })
+      }
+  }
+
+  claim every id: GrantId { id == grant or @origins.get(id) == (old @origins).get(id) }
 
   // **Stalls.** The trials that were run, or the whole grant if none were, count against its target
   // and its input, and no other.
@@ -557,6 +602,17 @@ export fn Scheduler.settle(edit self, grant: GrantId, used: Trials) fails Settle
   edit served = @targets[Int(closed.target)]
   served.corpus.settle(closed.input, closed.trials, charge)
   served.since_discovery.settle(closed.trials, charge)
+
+  // Later rounds may have begun by now, so a share or the bonus can grow past its usual size.
+  origin = @origins.swap_remove(grant) else return
+  if used > 0 and served.corpus.branch_count() > origin.branches_seen {
+    rest = closed.trials - used
+    match origin.source {
+      :share => served.owed = served.owed.saturating_add(rest)
+      :bonus => @bonus_left = @bonus_left.saturating_add(rest)
+      :leftover => {}
+    }
+  }
 }
 
 // Lists a target's favored inputs, slowest first. Between them, they reach every branch that has

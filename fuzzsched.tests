@@ -112,6 +112,16 @@ test "a target that joins during a round gets its minimum in that round" {
   expect scheduler.run(1) == [(1, 7)] and scheduler.round == 1
 }
 
+test "the rest of a share is only owed again if some of it ran, and there was a discovery" {
+  var scheduler = engagement(1000, bonus_per_round: 1)
+  vault = scheduler.add_seeded(10)
+  (branch, used, next_size) = each((1, 3, 7), (0, 3, 1), (1, 0, 1))
+  grant = scheduler.take_work()
+  expect scheduler.report(vault, [0, u64(branch)], 5us) is :kept(_)
+  scheduler.settle(grant.id, used)
+  expect scheduler.take_work().trials == next_size
+}
+
 test "a target whose grants always come back unused doesn't hold up the others" {
   var scheduler = engagement(1000)
   broken = scheduler.add_seeded(5)

@@ -40,12 +40,14 @@ ResumeError is Shown {
 }
 
 // The body of a save. Any change to it, or to a type in it, needs a new `envelope.current_version`.
+// The fields that the first format lacks have defaults, which is how it's still read.
 data Saved is Bytes {
   settings: Settings,
   budget: SavedBudget,
   targets: List<SavedTarget>,
   round: Int,
   bonus_left: Trials,
+  origins: Map<GrantId, Origin> = Map(),
 }
 
 // A scheduler could have been saved as this. Its checksum can't show that, since it can be forged.
@@ -53,8 +55,8 @@ spec fn Saved.is_sound(self) -> Bool {
   @budget.is_sound(@settings.budget)
     and @budget.allowance <= max_allowance
     and 1 <= @round <= @budget.grants_given + 1
-    and @bonus_left <= @settings.bonus_per_round
-    and (every each in @targets { each.is_sound() })
+    and (every id, _ in @origins { @budget.open.has(id) })
+    and (every each in @targets { each.corpus.is_sound() })
     and every _, grant in @budget.open {
       grant.trials >= 1 and grant.trials <= @settings.max_grant and is_for_one_of(grant, @targets)
     }
@@ -70,6 +72,7 @@ spec fn Scheduler.has_work_of(self, saved: Saved) -> Bool {
   @settings == saved.settings
     and @round == saved.round
     and @bonus_left == saved.bonus_left
+    and identical(@origins, saved.origins)
     and are_saved_as(@targets, saved.targets)
 }
 
@@ -86,12 +89,12 @@ spec fn Scheduler.resumes(self, saved: Saved, lost: Int) -> Bool {
     and @budget.allowance == 0
 }
 
-spec fn is_current(save: [u8]) -> Bool {
-  envelope.is_intact(save) and envelope.version_of(save) == envelope.current_version
+spec fn is_readable(save: [u8]) -> Bool {
+  envelope.is_intact(save) and 1 <= envelope.version_of(save) <= envelope.current_version
 }
 
 spec fn is_save_of(save: [u8], saved: Saved) -> Bool {
-  is_current(save) and bytes.spells(envelope.body_of(save), saved) and saved.is_sound()
+  is_readable(save) and bytes.spells(envelope.body_of(save), saved) and saved.is_sound()
 }
 
 // Returns the whole engagement as bytes. Store them before you ask for more work, together with the
@@ -147,7 +150,7 @@ export fn Scheduler.resume(save: [u8], trials_run: Int?) -> Scheduler fails Resu
     fails :newer_format(_)
   }
 
-  claim if is_current(save) and bytes.try_decode<Saved>(envelope.body_of(save)) returns read_back {
+  claim if is_readable(save) and bytes.try_decode<Saved>(envelope.body_of(save)) returns read_back {
     if read_back is some(saved) and saved.is_sound() {
       lost = trials_run else saved.budget.allowance
       if 0 <= lost <= saved.budget.allowance {
@@ -162,7 +165,7 @@ export fn Scheduler.resume(save: [u8], trials_run: Int?) -> Scheduler fails Resu
 
   contents = envelope.unwrap(save) else fail :damaged
   if contents.version > envelope.current_version { fail :newer_format(contents.version) }
-  if contents.version != envelope.current_version { fail :damaged }
+  if contents.version == 0 { fail :damaged }
   saved = bytes.try_decode<Saved>(contents.body) else fail :damaged
   var scheduler = Scheduler.restore(saved) else fail :damaged
 
@@ -208,6 +211,7 @@ fn Scheduler.saved(self, allowance: Trials) -> Saved {
     targets: @targets.map(each => each.saved()),
     round: @round,
     bonus_left: @bonus_left,
+    origins: @origins,
   }
 }
 
@@ -219,7 +223,7 @@ fn Scheduler.restore(saved: Saved) -> Scheduler? {
 
   settings = saved.settings
   if saved.round < 1 or saved.round - 1 > saved.budget.grants_given { return none }
-  if saved.bonus_left > settings.bonus_per_round { return none }
+  if not saved.origins.all((id, _) => saved.budget.open.has(id)) { return none }
   if saved.budget.allowance > max_allowance { return none }
   restored = try Budget.restore(settings.budget, saved.budget)
   for _, grant in restored.open {
@@ -242,6 +246,7 @@ fn Scheduler.restore(saved: Saved) -> Scheduler? {
     targets,
     round: saved.round,
     bonus_left: saved.bonus_left,
+    origins: saved.origins,
   }
 }
 

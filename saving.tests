@@ -14,9 +14,9 @@ fn sample() -> Scheduler {
   scheduler
 }
 
-fn forge(saved: Saved) -> List<u8> { envelope.wrap(1, bytes.encode(saved)) }
+fn forge(saved: Saved) -> List<u8> { envelope.wrap(envelope.current_version, bytes.encode(saved)) }
 
-test "a save in the first format is still written and read" {
+test "a save in the first format is still read" {
   hex = [
     "669534f8aa0000000000000001000000850e137a1d329930ad17fc849b2f2b5e32992ad8051a40420f186404",
     "0484971796272d7ac9e56403843d15d85da39628ba0303020002843d15d85da39628ba04020100020a0302a2",
@@ -25,19 +25,22 @@ test "a save in the first format is still written and read" {
   ]
 
   first_format = codec.from_hex(hex.join("")) else panic("it's hex")
-  var original = sample()
-  expect original.save(10) == first_format
-  expect Scheduler.resume(first_format, 0).saved(0).targets == original.saved(0).targets
+  expect Scheduler.resume(first_format, 0).saved(0).targets == sample().saved(0).targets
 
   // These bytes are from before a budget could be changed.
   var resumed = Scheduler.resume(first_format, 0)
   resumed.set_budget(200)
   expect resumed.progress() == Progress { round: 2, available: 191, held: 7, spent: 2 }
+
+  // They don't say where the open grants came from, so what's handed back only goes to the budget.
+  _ = resumed.report(TargetId(0), [4], 1ms)
+  for open in resumed.open_grants() { resumed.settle(open.id, 1) }
+  expect resumed.progress().available == 196 and resumed.targets[0].owed == 0
 }
 
 test "a save in a newer format is refused as that, whatever its body" {
   body = if each(false, true) { bytes.encode(sample().saved(0)) } else { [] }
-  expect Scheduler.resume(envelope.wrap(2, body), none) fails :newer_format(2)
+  expect Scheduler.resume(envelope.wrap(3, body), none) fails :newer_format(3)
   expect Scheduler.resume(envelope.wrap(0, body), none) fails :damaged
 }
 
@@ -55,8 +58,7 @@ type Forgery =
   | grant_for_future_input
   | round_zero
   | more_rounds_than_grants
-  | extra_bonus
-  | extra_share
+  | origin_of_settled_grant
   | lost_branch
   | unseen_branch
   | no_hits
@@ -85,8 +87,7 @@ fn Saved.tamper(edit self, forgery: Forgery) {
     :grant_for_future_input => books.open[open].input = InputId(4)
     :round_zero => @round = 0
     :more_rounds_than_grants => @round = 5
-    :extra_bonus => @bonus_left = 5
-    :extra_share => vault.owed = 4
+    :origin_of_settled_grant => @origins[GrantId(1)] = @origins[open]
     :lost_branch => vault.corpus.hits[4] = 1
     :unseen_branch => vault.corpus.favored[0].input.branches.add(4)
     :no_hits => vault.corpus.hits[1] = 0
@@ -134,7 +135,13 @@ test "a forged save with any byte changed is refused, or gives a scheduler that 
     for byte in 0..256 {
       var changed = copy body
       changed[at] = u8(byte)
-      var scheduler = Scheduler.resume(envelope.wrap(1, changed), none) catch :damaged { continue }
+      var scheduler = Scheduler.resume(
+        envelope.wrap(envelope.current_version, changed),
+        none,
+      ) catch :damaged {
+        continue
+      }
+
       scheduler.exercise()
       accepted += 1
     }
@@ -147,15 +154,16 @@ test "a forged time that no call could have passed in is refused" {
   body = bytes.encode(sample().saved(0))
   two_ms: List<u8> = [0x19, 0xd0, 0x07]
   with_micros = body.replace(two_ms, concat([[u8(0x1f)], (u64(1) << 60).le_bytes()]))
-  expect Scheduler.resume(envelope.wrap(1, with_micros), none).favored(TargetId(0))[0].run_time
+  expect Scheduler.resume(envelope.wrap(envelope.current_version, with_micros), none)
+      .favored(TargetId(0))[0].run_time
     == (1 << 60) * 1us
 
   too_long = body.replace(two_ms, concat([[u8(0x1f)], (u64(1) << each(61, 62, 63)).le_bytes()]))
-  expect Scheduler.resume(envelope.wrap(1, too_long), none) fails :damaged
+  expect Scheduler.resume(envelope.wrap(envelope.current_version, too_long), none) fails :damaged
 }
 
 test "a forged save of any bytes is refused" (body: List<u8>) {
-  expect Scheduler.resume(envelope.wrap(1, body), none) fails :damaged
+  expect Scheduler.resume(envelope.wrap(envelope.current_version, body), none) fails :damaged
 }
 
 test "a forged count of reports causes a refusal, and no panic" {

@@ -10,7 +10,8 @@ pub data Target {
   corpus: Corpus,
   minimum_share: Trials,
 
-  // The part of its minimum share that it hasn't been granted yet in this round.
+  // The part of its minimum share that it hasn't been granted yet in this round, and any that its
+  // workers have handed back after a discovery.
   owed: Trials,
 
   // The larger this is, the more stalled the target is.
@@ -27,8 +28,6 @@ pub data SavedTarget {
   is_paused: Bool,
 }
 
-pub spec fn SavedTarget.is_sound(self) -> Bool { @owed <= @minimum_share and @corpus.is_sound() }
-
 pub spec fn Target.is_saved_as(self, saved: SavedTarget) -> Bool {
   @corpus.is_saved_as(saved.corpus)
     and @minimum_share == saved.minimum_share
@@ -38,7 +37,7 @@ pub spec fn Target.is_saved_as(self, saved: SavedTarget) -> Bool {
 }
 
 pub fn Target.saved(self) -> SavedTarget {
-  claim @is_saved_as(result) and result.is_sound() == (@owed <= @minimum_share)
+  claim @is_saved_as(result) and result.corpus.is_sound()
 
   SavedTarget {
     corpus: @corpus.saved(),
@@ -50,14 +49,13 @@ pub fn Target.saved(self) -> SavedTarget {
 }
 
 pub fn Target.restore(saved: SavedTarget) -> Target? {
-  claim (result is not none) == saved.is_sound()
+  claim (result is not none) == saved.corpus.is_sound()
   claim if result is some(restored) {
     restored.is_saved_as(saved)
       and restored.since_discovery.held == 0
       and restored.corpus.holds_none()
   }
 
-  if saved.owed > saved.minimum_share { return none }
   Target {
     corpus: try Corpus.restore(saved.corpus),
     minimum_share: saved.minimum_share,

@@ -17,7 +17,20 @@ data ModelTarget {
   charged_since_discovery: Int = 0,
 }
 
-data Given { grant: Grant, round: Int, is_bonus: Bool, used: Int? = none }
+type Part = share | bonus | leftover
+
+data Given {
+  grant: Grant,
+  round: Int,
+  part: Part,
+
+  // How many reports its target had had.
+  reports: Int,
+  used: Int? = none,
+
+  // The round in which its unused trials could be granted again, and how many those were.
+  returned: (Int, Int) = (0, 0),
+}
 
 data Model {
   settings: Settings,
@@ -75,14 +88,22 @@ fn Model.progress(self) -> Progress {
   Progress { round: @round, available: @settings.budget - held - spent, held, spent }
 }
 
+// The trials of some grants that were given in this round, less those that were returned in it.
+fn Model.net_trials_where(self, matches: fn(Given) -> Bool) -> Int {
+  @trials_where(given => given.round == @round and matches(given)) - @history.sum(given => {
+    (round, trials) = given.returned
+    if round == @round and matches(given) { trials } else { 0 }
+  })
+}
+
 fn Model.granted_this_round(self, at: Int) -> Int {
-  @trials_where(given => given.round == @round and Int(given.grant.target) == at)
+  @net_trials_where(given => given.part == :share and Int(given.grant.target) == at)
 }
 
 fn Model.owed(self, at: Int) -> Int { @targets[at].minimum - @granted_this_round(at) }
 
 fn Model.bonus_left(self) -> Int {
-  @settings.bonus_per_round - @trials_where(given => given.round == @round and given.is_bonus)
+  @settings.bonus_per_round - @net_trials_where(given => given.part == :bonus)
 }
 
 fn Model.stall(self, at: Int) -> Int {
@@ -150,16 +171,20 @@ fn Model.next(edit self) -> Next {
   }
 
   if @allowance is some(left) { @allowance = left - grant.trials }
-  @history.push(Given { grant, round: @round, is_bonus })
+  part: Part = if not is_bonus { :share } else if @bonus_left() > 0 { :bonus } else { :leftover }
+  @history.push(Given { grant, round: @round, part, reports: @targets[first].reports.size })
   :work(grant)
 }
 
 fn Model.settle(edit self, grant: Grant, used: Int) {
-  for edit given in @history {
-    if given.grant.id == grant.id { given.used = used }
-  }
+  edit given = @history.first_where(each => each.grant.id == grant.id) else panic("it was given")
+  given.used = used
 
   edit served = @targets[Int(grant.target)]
+  known = served.reports[..given.reports].flat_map(report => copy report)
+  has_discovered = served.reports.any(report => report.any(branch => not known.has(branch)))
+  if used > 0 and has_discovered { given.returned = (@round, grant.trials - used) }
+
   charge = if used == 0 { grant.trials } else { used }
   served.charged_since_discovery += charge
   for edit input in served.favored {
