@@ -2,6 +2,7 @@
 use harness::contracts::{Contract, BACK_DOOR, REGISTRY, VAULT};
 use harness::{execute, Engagement};
 use std::collections::BTreeSet;
+use std::sync::atomic::{AtomicBool, Ordering::SeqCst};
 use std::sync::Mutex;
 use stet_fuzzsched::Settings;
 
@@ -82,4 +83,25 @@ fn a_contract_that_keeps_discovering_runs_more_trials_than_a_stalled_one() {
 
     let [stalled, busy] = ids.map(|id| engagement.targets[&id].trials_run);
     assert!(busy > stalled, "it ran {busy}, and the registry {stalled}");
+}
+
+#[test]
+fn a_deep_bug_is_found_though_start_up_code_ran_only_once() {
+    static HAS_STARTED: AtomicBool = AtomicBool::new(false);
+    let vault = Contract {
+        name: "vault",
+        call: |input, branches| {
+            if !HAS_STARTED.swap(true, SeqCst) {
+                branches.push(999);
+            }
+            (VAULT.call)(input, branches)
+        },
+    };
+
+    let mut engagement = Engagement::new(&Settings::with_defaults(1_000_000, 4_000)).unwrap();
+    let id = engagement.add(vault, 200, &[b'.'; 15]).unwrap();
+    let engagement = engagement.fuzz(4).unwrap();
+
+    let finding = engagement.targets[&id].finding.as_ref().expect("the back door was missed");
+    assert!(finding.starts_with(BACK_DOOR));
 }
