@@ -32,3 +32,52 @@ test "a branch that's never reached again doesn't starve the other input" {
   run = scheduler.run_reporting((input, _) => if input == 1 { [1] } else { [1, 2] })
   expect run[1] >= 10_000 and run[2] >= 10_000
 }
+
+type Few = Int where 1 <= it <= 3
+type Small = Int where 1 <= it <= 20
+
+// The start-up branches are reached by the first seed, and by the first `start_up - 1` trials.
+test "whichever branches stop being reached, each input gets a real part of the trials" (
+  siblings: Few,
+  one_offs: Few,
+  start_up: Small,
+  max_grant: Small,
+  are_siblings_common: Bool,
+) {
+  own = List.filled_by(siblings, at => u64(2 + at))
+  first = [u64(1)] + List.filled_by(one_offs, at => u64(100 + at))
+  settings = Settings { budget: 2000, bonus_per_round: 50, max_grant }
+  var scheduler = with_reports(settings, 10, [first] + own.map(branch => [1, branch]))
+  run = scheduler.run_reporting((input, trial) => {
+    if trial < start_up { return first }
+    if are_siblings_common { [u64(1)] + own } else { [1, u64(input)] }
+  })
+
+  inputs = siblings + 1
+  for input in 1..=inputs { expect run[input] >= 2000 / inputs / 4 }
+}
+
+test "a branch that's ten times as rare earns ten times the time, as the trials are reported" {
+  (period, max_grant) = each((10, 1000), (10, 10), (100, 1000))
+  settings = Settings { budget: 110_000, bonus_per_round: 2000, max_grant }
+  var scheduler = with_reports(settings, 1000, [[0, 1], [0, 2]])
+  run = scheduler.run_reporting((_, trial) => {
+    if trial % (10 * period) == 1 { [0, 2] } else if trial % period == 0 { [0, 1] } else { [0] }
+  })
+
+  expect 9 * run[1] <= run[2] <= 11 * run[1]
+}
+
+test "reports from outside an input's grants don't make its branch less rare" {
+  reports = List.filled(10, List.filled(1, u64(1))) + [[2]]
+  var scheduler = with_reports(Settings { budget: 110_000, bonus_per_round: 2000 }, 1000, reports)
+  between_grants = each(0, 50)
+  var rarer = 0
+  while scheduler.next() is :work(grant) {
+    if Int(grant.input) == 11 { rarer += grant.trials }
+    scheduler.settle(grant.id, grant.trials)
+    for _ in 0..between_grants { _ = scheduler.report(a, [], 100us) }
+  }
+
+  expect rarer == 100_000
+}
