@@ -48,7 +48,8 @@
   again after a discovery, which may be another worker's on the same target.
 - Those trials are added to the round that's under way, even if they came from an earlier one. A
   paused target loses them when that round ends.
-- A grant that's open in a save from the first format returns nothing to a share or the bonus.
+- A grant that's open in a save from the first format returns nothing to a share or the bonus,
+  and counts no misses.
 - Targets that are owed trials take turns: the one that has had the fewest in this round goes first.
 - Ties go to the older target, or the older input.
 - Branches and input ids belong to one target. The same number in two targets means two things.
@@ -57,6 +58,8 @@
 - An input that reaches a new branch and all of another's replaces it, however much slower it is.
 - A branch counts once in a report, however often it's listed. Redundant reports count toward
   rarity.
+- An input's misses are counted as each grant is settled, and only if its rarest branch hasn't been
+  reached since that grant was given. A faster copy starts with none.
 - Only a new branch is a discovery, even a seed's. An input that's kept for being faster doesn't end
   a stall, and takes over the most trials of any input that it replaces. Those that workers hold
   count in full, even if they're handed back later.

@@ -190,6 +190,11 @@ Saves are written in the second format, and those in the first are still read.
   branch.
 - **Which input.** The favored one with the lowest (trials so far + 1) × run time × reports that
   reached its rarest branch. So a branch that's ten times as rare earns ten times the time.
+- **A branch that isn't reached again,** such as start-up code. Until a report reaches an input's
+  rarest branch again, it counts as reached at least once for every four of that input's reported
+  trials since. The input then gets twice the time of one whose every trial reaches its own branch.
+  Trials count as reported if as many reports came while their grant was open. One hit restores the
+  branch's rarity, so one that's reached now and then can still take most of the trials.
 - **Stopping early.** If a target reaches a new branch while a grant is open, and some of the
   grant's trials were run, the rest go back to the share or the bonus that they came from. So report
   a discovery before you settle. A grant that's cut short with no discovery loses the rest of its
@@ -229,10 +234,10 @@ sample harness just stops, and resumes when it's started again.
   `new_branches`, `branches_seen` and `favored_inputs` are exact.
 - **Which input.** A grant is for its target's favored input with the lowest cost, by the formula in
   "How it decides", worked out exactly. A tie goes to the older. So an input with a rare branch is
-  never passed over for one with only commoner branches, unless it's slower or has had more trials.
-  Each report counts once for each of its branches. An input's trials are those that workers hold on
-  it, and those charged to it. One that's kept for being faster starts with the most trials of any
-  input that it replaces.
+  never passed over for one with only commoner branches, unless it's slower, has had more trials, or
+  its reported trials keep missing that branch. Each report counts once for each of its branches. An
+  input's trials are those that workers hold on it, and those charged to it. One that's kept for
+  being faster starts with the most trials of any input that it replaces.
 - **Budget.** Trials spent and trials held never add up to more than the budget. Settling returns
   exactly the unused trials, and a grant can't be settled twice, or for more than it gave.
 - **Changing the budget.** A new budget is accepted exactly when it covers the trials that are spent
@@ -284,9 +289,10 @@ target can hold up the last trials for millions of grants. [REVIEWS.md](REVIEWS.
 - **On examples:** that a branch that's ten times as rare ends up with ten times the time.
 - **On random cases:** that a resumed scheduler goes on answering as the original would have, and
   that the trials really run, over many crashes and changes of budget, fit the budget in force. That
-  a target whose workers stop early runs about as many trials as if they hadn't. Also that an
-  engagement finishes beside work that can't run, but only with budgets up to 255, and with no
-  reports but the seeds'.
+  a target whose workers stop early runs about as many trials as if they hadn't. That each input gets
+  a real part of the trials, beside a branch that isn't reached again. Also that an engagement
+  finishes beside work that can't run, but only with budgets up to 255, and with no reports but the
+  seeds'.
 - **From Rust:** up to eight threads, an abort, and killing the sample harness, though not a power
   cut. Also that long paths don't slow a grant down, and that a large save and resume each take
   under a second.

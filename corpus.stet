@@ -2,6 +2,7 @@
 // so which input deserves the next trials.
 import ./cost { Cost }
 import ./cover { Branch, Cover, Input, InputId, Member, RunTime }
+import ./drought { Drought }
 import ./usage { Count, Trials, Usage, capped }
 
 // What became of an input that was reported.
@@ -27,7 +28,12 @@ type Sightings { hits: Count = 0, last_report: Int = 0 }
 
 // `rarest` is the input's rarest branch when that was last looked for, and `rarest_hits` is how
 // often it had been reached. Hits only grow, so that's never too high.
-type Standing { usage: Usage, rarest: Branch? = none, rarest_hits: Count = 1 }
+type Standing {
+  usage: Usage,
+  drought: Drought = Drought {},
+  rarest: Branch? = none,
+  rarest_hits: Count = 1,
+}
 
 pub type Corpus {
   pub readonly cover: Cover,
@@ -48,10 +54,11 @@ pub type Corpus {
   claim every method except [report] {
     identical(@cover, old @cover) and identical(@seen, old @seen) and @reports == old @reports
   }
+  claim every method except [report, count_reported] { @has_droughts_of(old self) }
 
 // All that a save holds of a corpus. The rest can be worked out again.
 pub data SavedCorpus { favored: List<SavedInput>, hits: Map<Branch, Count>, reports: Count }
-pub data SavedInput { input: Input, charged: Trials }
+pub data SavedInput { input: Input, charged: Trials, drought: Drought = Drought {} }
 
 pub spec fn SavedCorpus.inputs(self) -> [Input] { @favored.map(each => each.input) }
 
@@ -68,7 +75,9 @@ pub spec fn Corpus.is_saved_as(self, saved: SavedCorpus) -> Bool {
   cover.are_made_of(@cover.members, saved.inputs())
     and @reports == saved.reports
     and (every branch: Branch { @hits(branch) == (saved.hits.get(branch) else 0) })
-    and every each in saved.favored { @usage(each.input.id)?.charged == each.charged }
+    and every each in saved.favored {
+      @usage(each.input.id)?.charged == each.charged and @drought(each.input.id) == each.drought
+    }
 }
 
 spec fn standings_fit(
@@ -99,6 +108,12 @@ pub spec fn Corpus.branches_hit(self) -> Int { @seen.count((_, sightings) => sig
 // The trials that count against an input, or none if it isn't favored.
 pub spec fn Corpus.usage(self, id: InputId) -> Usage? { @standings.get(id)?.usage }
 
+pub spec fn Corpus.drought(self, id: InputId) -> Drought? { @standings.get(id)?.drought }
+
+pub spec fn Corpus.has_droughts_of(self, earlier: Corpus) -> Bool {
+  every id: InputId { @drought(id) == earlier.drought(id) }
+}
+
 pub spec fn Corpus.has_issued(self, id: InputId) -> Bool { Int(id) <= @reports }
 
 pub fn Corpus.new() -> Corpus {
@@ -111,9 +126,9 @@ pub fn Corpus.new() -> Corpus {
 pub fn Corpus.saved(self) -> SavedCorpus {
   claim @is_saved_as(result) and result.is_sound()
 
-  favored = @cover.members.map(member => SavedInput {
-    input: member.input,
-    charged: @standings[member.input.id].usage.charged,
+  favored = @cover.members.map(member => {
+    standing = @standings[member.input.id]
+    SavedInput { input: member.input, charged: standing.usage.charged, drought: standing.drought }
   })
 
   var hits = Map<Branch, Count>()
@@ -165,6 +180,7 @@ fn restore_standings(
   claim every each in favored {
     result.get(each.input.id) is some(standing)
       and standing.usage == Usage { charged: each.charged }
+      and standing.drought == each.drought
       and standing.fits(each.input.branches, seen)
   }
 
@@ -173,6 +189,7 @@ fn restore_standings(
     (rarest, rarest_hits) = find_rarest(each.input.branches, seen)
     standings[each.input.id] = Standing {
       usage: Usage { charged: each.charged },
+      drought: each.drought,
       rarest,
       rarest_hits,
     }
@@ -215,7 +232,8 @@ pub spec fn Corpus.is_told_by(self, earlier: Corpus, verdict: Verdict) -> Bool {
 }
 
 // A report adds one hit to each of its branches. The inputs that stay keep their trials, and a new
-// one starts with none if it's a discovery, or else with the most of any that it replaces.
+// one starts with none if it's a discovery, or else with the most of any that it replaces. Those
+// that stay keep their droughts too, and a new one has none.
 pub spec fn Corpus.has_counted(
   self,
   earlier: Corpus,
@@ -230,13 +248,14 @@ pub spec fn Corpus.has_counted(
         none => true
         some(usage) => if verdict is :kept(kept) and id == kept.input {
           usage.held == 0
+            and @drought(id) == Drought {}
             and if earlier.lacks_any(branches) {
               usage.charged == 0
             } else {
               is_most_trials(usage.charged, earlier.standings, kept.dropped)
             }
         } else {
-          earlier.usage(id) == usage
+          earlier.usage(id) == usage and @drought(id) == earlier.drought(id)
         }
       }
     }
@@ -308,9 +327,23 @@ pub spec fn Corpus.trials_on(self, id: InputId) -> Int {
   if @usage(id) is some(usage) { capped(usage.charged + usage.held) } else { 0 }
 }
 
+// Whether no branch of an input has been reached by fewer than `hits` reports, and one has by that
+// many.
+pub spec fn Corpus.are_rarest_hits(self, input: Input, hits: Int) -> Bool {
+  (any branch in input.branches { @hits(branch) == hits })
+    and every branch in input.branches { hits <= @hits(branch) }
+}
+
+// While an input's trials miss its rarest branch, every fourth of them counts as a hit.
+pub spec fn Corpus.hits_for_misses(self, input: Input) -> Int {
+  drought = @drought(input.id) else return 0
+  if @are_rarest_hits(input, drought.hits) { drought.trials / 4 } else { 0 }
+}
+
 // What an input would cost if it were judged by one of its branches, and then its age.
 pub spec fn Corpus.rank(self, input: Input, branch: Branch) -> (Int, Int) {
-  (cost.exact(@trials_on(input.id), input.run_time, @hits(branch)), Int(input.id))
+  hits = max(@hits(branch), @hits_for_misses(input))
+  (cost.exact(@trials_on(input.id), input.run_time, hits), Int(input.id))
 }
 
 // Judged by its rarest branch, an input ranks ahead of every favored one, by any of theirs.
@@ -323,12 +356,13 @@ pub spec fn Corpus.is_first_choice(self, input: Input) -> Bool {
 }
 
 // Whatever the formula, a rare branch is never passed over for commoner ones, if its input is no
-// slower and has had no more trials.
+// slower, has had no more trials, and isn't in a drought that outweighs its hits.
 pub proof fn rare_is_not_passed_over(corpus: Corpus, chosen: Input, other: Input, rare: Branch) {
   require corpus.is_first_choice(chosen)
   require cover.holds(corpus.cover.members, other), other.branches.has(rare)
   require other.run_time <= chosen.run_time
   require corpus.trials_on(other.id) <= corpus.trials_on(chosen.id)
+  require corpus.hits_for_misses(other) <= corpus.hits(rare)
   claim any branch in chosen.branches { corpus.hits(branch) <= corpus.hits(rare) }
 
   prove every branch in chosen.branches {
@@ -337,26 +371,33 @@ pub proof fn rare_is_not_passed_over(corpus: Corpus, chosen: Input, other: Input
   }
 }
 
-// Returns the favored input with the lowest cost, and its run time. A tie goes to the older input.
-pub fn Corpus.choose(edit self) -> (InputId, RunTime) {
+// Returns the favored input with the lowest cost, its run time, and how many reports have reached
+// its rarest branch. A tie goes to the older input.
+pub fn Corpus.choose(edit self) -> (InputId, RunTime, Count) {
   require not @cover.members.is_empty()
   claim any member in @cover.members {
-    (member.input.id, member.input.run_time) == result and (old self).is_first_choice(member.input)
+    (member.input.id, member.input.run_time) == (result.0, result.1)
+      and (old self).is_first_choice(member.input)
+      and (old self).are_rarest_hits(member.input, result.2)
   }
 
   claim @cover.favors(result.0) and @has_issued(result.0)
   claim every id: InputId { @usage(id) == (old self).usage(id) }
 
   var best = 0, lowest = (Cost { high: i128.max_value(), low: 0 }, 0)
+  var best_hits: Count = 0
   for at, member in @cover.members {
     invariant every id: InputId { @standings.get(id)?.usage == (old self).usage(id) }
+    invariant every id: InputId { @standings.get(id)?.drought == (old self).drought(id) }
     invariant standings_fit(@standings, @cover.members, @seen)
     invariant if at == 0 {
       lowest.0.high == i128.max_value()
     } else {
-      best < at and any rarest in @cover.members[best].input.branches {
-        (lowest.0.value(), lowest.1) == (old self).rank(@cover.members[best].input, rarest)
-      }
+      best < at
+        and (old self).are_rarest_hits(@cover.members[best].input, best_hits)
+        and any rarest in @cover.members[best].input.branches {
+          (lowest.0.value(), lowest.1) == (old self).rank(@cover.members[best].input, rarest)
+        }
     }
 
     invariant every i in 0..at {
@@ -369,14 +410,14 @@ pub fn Corpus.choose(edit self) -> (InputId, RunTime) {
     edit standing = @standings[input.id]
 
     // An input that loses on its old count would lose on its new one, so few have to be looked up.
-    if (standing.cost(input.run_time), Int(input.id)) > lowest { continue }
+    if standing.rank(input, standing.rarest_hits) > lowest { continue }
     standing.refresh(input.branches, @seen)
-    rank = (standing.cost(input.run_time), Int(input.id))
-    if rank < lowest { (best, lowest) = (at, rank) }
+    rank = standing.rank(input, standing.drought.counted_hits(standing.rarest_hits))
+    if rank < lowest { (best, best_hits, lowest) = (at, standing.rarest_hits, rank) }
   }
 
   chosen = @cover.members[best].input
-  (chosen.id, chosen.run_time)
+  (chosen.id, chosen.run_time, best_hits)
 }
 
 // Trials have been added to one input, if it's still favored, and to no other.
@@ -415,14 +456,43 @@ pub fn Corpus.settle(edit self, input: InputId, granted: Trials, charge: Trials)
   if edit @standings.get(input) is some(standing) { standing.usage.settle(granted, charge) }
 }
 
-fn Standing.cost(self, run_time: RunTime) -> Cost { Cost(@usage.total(), run_time, @rarest_hits) }
+// An input's drought has been lengthened, if it's still favored, and no other's.
+pub spec fn Corpus.has_lengthened(
+  self,
+  earlier: Corpus,
+  input: InputId,
+  hits: Count,
+  trials: Count,
+) -> Bool {
+  every id: InputId {
+    if id == input and earlier.drought(id) is some(was) {
+      @drought(id) == was.with_trials(hits, trials)
+    } else {
+      @drought(id) == earlier.drought(id)
+    }
+  }
+}
+
+// Notes the reported trials of a grant that was given when the input's rarest branch had `hits`.
+pub fn Corpus.count_reported(edit self, input: InputId, hits: Count, trials: Count) {
+  claim @has_lengthened(old self, input, hits, trials)
+  claim every id: InputId { @usage(id) == (old self).usage(id) }
+
+  if edit @standings.get(input) is some(standing) {
+    standing.drought = standing.drought.with_trials(hits, trials)
+  }
+}
+
+fn Standing.rank(self, input: Input, hits: Count) -> (Cost, Int) {
+  (Cost(@usage.total(), input.run_time, hits), Int(input.id))
+}
 
 // Brings `rarest_hits` up to date. That takes one lookup, unless a report has reached the rarest
 // branch since, because no other can have become rarer.
 fn Standing.refresh(edit self, branches: Set<Branch>, seen: Map<Branch, Sightings>) {
   proved require not branches.is_empty() and every branch in branches { seen.has(branch) }
   proved require @fits(branches, seen)
-  claim @fits(branches, seen) and @usage == old @usage
+  claim @fits(branches, seen) and @usage == old @usage and @drought == old @drought
   claim any branch in branches { @rarest_hits == hits_in(seen, branch) }
 
   if @rarest is some(rarest) and seen[rarest].hits == @rarest_hits { return }

@@ -14,7 +14,7 @@ import ./target {
   SavedTarget, Target, TargetId, can_pay_minimums, next_in_line, renew_shares, total_minimum,
   total_owed,
 }
-import ./usage { Trials, capped }
+import ./usage { Count, Trials, capped }
 
 pub type GrantSize = Int where it >= 1
 
@@ -82,7 +82,14 @@ pub data TargetProgress {
 type Source = share | bonus | leftover
 
 // How things stood when a grant was given, which settling it has to know.
-data Origin { source: Source, branches_seen: Size }
+data Origin {
+  source: Source,
+  branches_seen: Size,
+  reports: Count,
+
+  // How many of those reports had reached the input's rarest branch.
+  rarest_hits: Count,
+}
 
 // Schedules one engagement. The workers share it, and the harness keeps the inputs' bytes.
 pub type Scheduler {
@@ -272,8 +279,8 @@ export fn Scheduler.set_budget(edit self, total: Int) fails BudgetError {
 }
 
 // Records the branches that one run of an input reached, in any order, and how long it took. Report
-// the seeds first. Rarity is judged from these reports, so report every trial if you can afford to.
-// Reporting costs no trials.
+// the seeds first. Rarity is judged from these reports, so report every trial if you can afford to,
+// before you settle its grant. Reporting costs no trials.
 export fn Scheduler.report(
   edit self,
   target: TargetId,
@@ -482,7 +489,7 @@ export fn Scheduler.next(edit self) -> Next {
     }
   }
 
-  // **Early stops.** Its origin is noted truly, and the other grants keep theirs.
+  // Its origin is noted truly, and the other grants keep theirs.
   claim if result is :work(grant) {
     served = was[Int(grant.target)]
     due = served.due(@round != old @round)
@@ -491,6 +498,11 @@ export fn Scheduler.next(edit self) -> Next {
       and (origin.source is :share) == (due > 0)
       and (origin.source is :bonus) == (due == 0 and bonus > 0)
       and origin.branches_seen == served.corpus.branches_hit()
+      and origin.reports == served.corpus.reports
+      and (any member in served.corpus.cover.members {
+        member.input.id == grant.input
+          and served.corpus.are_rarest_hits(member.input, origin.rarest_hits)
+      })
       and every id: GrantId { id == grant.id or @origins.get(id) == (old @origins).get(id) }
   }
 
@@ -499,6 +511,7 @@ export fn Scheduler.next(edit self) -> Next {
     every at, each in was {
       held = if at == Int(grant.target) { grant.trials } else { 0 }
       @targets[at].corpus.has_added(each.corpus, grant.input, held, charge: 0)
+        and @targets[at].corpus.has_droughts_of(each.corpus)
     }
   }
 
@@ -516,7 +529,7 @@ export fn Scheduler.next(edit self) -> Next {
 
   at = next_in_line(@targets)
   edit chosen = @targets[at]
-  (input, run_time) = chosen.corpus.choose()
+  (input, run_time, rarest_hits) = chosen.corpus.choose()
   var trials = min(@settings.grant_size(run_time), @budget.grantable())
   var source = Source.leftover
   if chosen.owed > 0 {
@@ -531,7 +544,13 @@ export fn Scheduler.next(edit self) -> Next {
   chosen.corpus.hold(input, trials)
   chosen.since_discovery.hold(trials)
   given = @budget.grant(TargetId(at), input, trials)
-  @origins[given.id] = Origin { source, branches_seen: chosen.corpus.branch_count() }
+  @origins[given.id] = Origin {
+    source,
+    branches_seen: chosen.corpus.branch_count(),
+    reports: chosen.corpus.reports,
+    rarest_hits,
+  }
+
   :work(given)
 }
 
@@ -575,6 +594,21 @@ export fn Scheduler.settle(edit self, grant: GrantId, used: Trials) fails Settle
 
   claim every id: GrantId { id == grant or @origins.get(id) == (old @origins).get(id) }
 
+  // **Rarity.** Its input's drought grows by the trials that were run, but by no more than its
+  // target's reports while it was open.
+  claim if succeeds and (old @budget).open.get(grant) is some(given) {
+    every at, was in old @targets {
+      if at == Int(given.target)
+          and (old @origins).get(grant) is some(origin)
+          and min(used, was.corpus.reports - origin.reports) > 0 {
+        reported = min(used, was.corpus.reports - origin.reports)
+        @targets[at].corpus.has_lengthened(was.corpus, given.input, origin.rarest_hits, reported)
+      } else {
+        @targets[at].corpus.has_droughts_of(was.corpus)
+      }
+    }
+  }
+
   // **Stalls.** The trials that were run, or the whole grant if none were, count against its target
   // and its input, and no other.
   claim if succeeds and (old @budget).open.get(grant) is some(given) {
@@ -603,8 +637,13 @@ export fn Scheduler.settle(edit self, grant: GrantId, used: Trials) fails Settle
   served.corpus.settle(closed.input, closed.trials, charge)
   served.since_discovery.settle(closed.trials, charge)
 
-  // Later rounds may have begun by now, so a share or the bonus can grow past its usual size.
   origin = @origins.swap_remove(grant) else return
+  reported = min(used, served.corpus.reports - origin.reports)
+  if reported > 0 {
+    served.corpus.count_reported(closed.input, origin.rarest_hits, reported)
+  }
+
+  // Later rounds may have begun by now, so a share or the bonus can grow past its usual size.
   if used > 0 and served.corpus.branch_count() > origin.branches_seen {
     rest = closed.trials - used
     match origin.source {

@@ -28,6 +28,9 @@ data Given {
   reports: Int,
   used: Int? = none,
 
+  // The trials that were run, or its target's reports while it was open, if those were fewer.
+  reported: Int = 0,
+
   // The round in which its unused trials could be granted again, and how many those were.
   returned: (Int, Int) = (0, 0),
 }
@@ -51,6 +54,11 @@ fn is_spare(input: Saved, all: [Saved]) -> Bool {
 }
 
 fn ModelTarget.hits(self, branch: u64) -> Int { @reports.count(report => report.has(branch)) }
+
+// How many of the target's first reports reached the input's rarest branch.
+fn ModelTarget.rarest_hits(self, input: Saved, reports: Int) -> Int {
+  input.branches.map(branch => @reports[..reports].count(each => each.has(branch))).sorted()[0]
+}
 
 fn ModelTarget.slowest_first(self) -> List<Saved> {
   @favored.sorted_by(each => (-each.micros, -each.id))
@@ -111,14 +119,23 @@ fn Model.stall(self, at: Int) -> Int {
   @targets[at].charged_since_discovery + held
 }
 
+// The reported trials of the input's grants that were given since its rarest branch was reached.
+fn Model.misses(self, at: Int, input: Saved) -> Int {
+  served = @targets[at]
+  hits = served.rarest_hits(input, served.reports.size)
+  @history
+    .filter(given => Int(given.grant.target) == at and Int(given.grant.input) == input.id)
+    .sum(given => if served.rarest_hits(input, given.reports) == hits { given.reported } else { 0 })
+}
+
 fn Model.cost(self, at: Int, input: Saved) -> Integer {
   held = @trials_where(
     given => given.used is none
       and Int(given.grant.target) == at
       and Int(given.grant.input) == input.id
   )
-  rarest = input.branches.map(branch => @targets[at].hits(branch)).sorted()[0]
-  Integer.from_int(input.charged + held).add_int(1).mul_int(max(input.micros, 1)).mul_int(rarest)
+  hits = max(@targets[at].rarest_hits(input, @targets[at].reports.size), @misses(at, input) / 4)
+  Integer.from_int(input.charged + held).add_int(1).mul_int(max(input.micros, 1)).mul_int(hits)
 }
 
 // The favored inputs are oldest first, so a tie goes to the older.
@@ -181,6 +198,7 @@ fn Model.settle(edit self, grant: Grant, used: Int) {
   given.used = used
 
   edit served = @targets[Int(grant.target)]
+  given.reported = min(used, served.reports.size - given.reports)
   known = served.reports[..given.reports].flat_map(report => copy report)
   has_discovered = served.reports.any(report => report.any(branch => not known.has(branch)))
   if used > 0 and has_discovered { given.returned = (@round, grant.trials - used) }
