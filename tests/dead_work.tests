@@ -62,3 +62,78 @@ test "an input whose first grants come back unused goes on to get its part" {
 
   expect failures == 3 and tally.trials(a, 1) >= 40_000 and tally.trials(a, 2) >= 40_000
 }
+
+type Few = Int where 0 <= it <= 2
+type Micros = Int where 1 <= it <= 50
+
+// An input whose grants come back unused this many times, or always if that's none.
+data Flaky { failures: Few?, micros: Micros }
+
+// Gives a target a seed, with more trials and reports behind it than any input that follows.
+fn Scheduler.add_veteran(edit self, minimum_share: Size, reports: Int) -> TargetId {
+  target = @add_target(minimum_share)
+  for _ in 0..=reports { _ = @report(target, [0], 1us) }
+  target
+}
+
+// Runs some grants in full, and leaves 100 trials to go.
+fn Scheduler.warm_up(edit self, grants: Int) {
+  for _ in 0..grants {
+    if @next() is :work(grant) { @settle(grant.id, grant.trials) }
+  }
+
+  @set_budget(@progress().spent + 100)
+}
+
+// Returns the most grants in a row that came back unused. `failures` has those that are still to
+// come, by target and input. It's stopped and resumed before each grant, if `restarts` is true.
+fn Scheduler.longest_wait(edit self, take failures: Map<(Int, Int), Int>, restarts: Bool) -> Int {
+  var tally = Tally {}, longest = 0
+  while longest < 1000 {
+    if restarts {
+      self = Scheduler.resume(@save(0), none)
+      _ = @save(100)
+    }
+
+    :work(grant) = @next() else break
+    edit left = failures.get_or_insert((Int(grant.target), Int(grant.input)), 0)
+    tally.work(edit self, grant, is_dead: left > 0, reached: [])
+    left -= 1
+    longest = max(longest, tally.in_a_row)
+  }
+
+  expect longest == 1000 or @next() == :finished
+  longest
+}
+
+fn Scheduler.add_flaky(
+  edit self,
+  target: TargetId,
+  inputs: [Flaky],
+  edit failures: Map<(Int, Int), Int>,
+) {
+  for at, input in inputs {
+    :kept(kept) = @report(target, [u64(1 + at)], input.micros * 1us) else panic("it's a new branch")
+    failures[(Int(target), Int(kept.input))] = input.failures else Int.max_value()
+  }
+}
+
+fn small_engagement(bonus_per_round: Size) -> Scheduler {
+  Scheduler.new(Settings { budget: 1 << 40, bonus_per_round, max_grant: 5, grant_time: 50us })
+}
+
+test "whatever came before, an input that can run is soon tried" (
+  reports: u8,
+  grants: u8,
+  seed_failures: Few,
+  inputs: [Flaky; 3],
+  restarts: Bool,
+) {
+  var scheduler = small_engagement(20), failures = Map.of_pairs([((0, 1), Int(seed_failures))])
+  target = scheduler.add_veteran(10, reports)
+  scheduler.warm_up(grants)
+  scheduler.add_flaky(target, inputs, edit failures)
+
+  // Each of the four inputs is tried once, for each time that the seed is.
+  expect scheduler.longest_wait(failures, restarts) < 4 * (seed_failures + 1)
+}
