@@ -199,8 +199,10 @@ Saves are written in the second format, and those in the first are still read.
   grant's trials were run, the rest go back to the share or the bonus that they came from. So report
   a discovery before you settle. A grant that's cut short with no discovery loses the rest of its
   turn.
-- **What can't run.** A grant that's settled with no trials used costs no budget, but counts in full
-  against its input and its target, so the others still get their turn.
+- **An input that can't run.** A grant that's settled with no trials used costs no budget, but
+  counts in full against its input and its target. The input is *benched*: it goes after its
+  target's other inputs, until one of them runs or all have failed too. So each input can waste one
+  grant for every one that runs, and those come out of its target's share.
 - **How many trials.** At most `max_grant` (1,000), and as many as fit in `grant_time` (a second).
 
 With 65,900 branches and 1,100 favored inputs, a report of 1,000 branches took 9 to 16 µs, and a
@@ -233,11 +235,12 @@ sample harness just stops, and resumes when it's started again.
   what's kept and delete what's dropped, you hold exactly the favored inputs. The counts
   `new_branches`, `branches_seen` and `favored_inputs` are exact.
 - **Which input.** A grant is for its target's favored input with the lowest cost, by the formula in
-  "How it decides", worked out exactly. A tie goes to the older. So an input with a rare branch is
-  never passed over for one with only commoner branches, unless it's slower, has had more trials, or
-  its reported trials keep missing that branch. Each report counts once for each of its branches. An
-  input's trials are those that workers hold on it, and those charged to it. One that's kept for
-  being faster starts with the most trials of any input that it replaces.
+  "How it decides", worked out exactly. Benched inputs come last, and a tie goes to the older. So an
+  input with a rare branch is never passed over for one with only commoner branches, unless it's
+  benched, slower, has had more trials, or its reported trials keep missing that branch. Each report
+  counts once for each of its branches. An input's trials are those that workers hold on it, and
+  those charged to it. One that's kept for being faster starts with the most trials of any input
+  that it replaces.
 - **Budget.** Trials spent and trials held never add up to more than the budget. Settling returns
   exactly the unused trials, and a grant can't be settled twice, or for more than it gave.
 - **Changing the budget.** A new budget is accepted exactly when it covers the trials that are spent
@@ -278,9 +281,8 @@ sample harness just stops, and resumes when it's started again.
 The proofs are about one call at a time, and leave out the Rust wrapper and the sample harness.
 Every call is proved to end, but not how soon.
 
-**It isn't proved that work which can't run lets the rest have their turn,** only that it's charged.
-Today one such input can take all of its target's grants for the rest of an engagement, and one such
-target can hold up the last trials for millions of grants. [REVIEWS.md](REVIEWS.md) has the cases.
+**It isn't proved that a target which can't run lets the rest have their turn,** only that it's
+charged. Today one can hold up the last trials for millions of grants. [REVIEWS.md](REVIEWS.md) has the cases.
 
 ## What's only tested, or checked at run time
 

@@ -40,6 +40,9 @@ pub type Corpus {
   seen: Map<Branch, Sightings> = Map(),
   standings: Map<InputId, Standing> = Map(),
   pub readonly reports: Count = 0,
+
+  // The inputs that are waiting for the others to have a turn, since a grant came back unused.
+  pub readonly benched: Set<InputId> = Set(),
 }
   // **Covering.** The favored inputs reach every branch that has been seen.
   claim every branch: Branch { @seen.has(branch) == @cover.reaches(branch) }
@@ -55,9 +58,16 @@ pub type Corpus {
     identical(@cover, old @cover) and identical(@seen, old @seen) and @reports == old @reports
   }
   claim every method except [report, count_reported] { @has_droughts_of(old self) }
+  claim every method except [end_turn] { identical(@benched, old @benched) }
 
 // All that a save holds of a corpus. The rest can be worked out again.
-pub data SavedCorpus { favored: List<SavedInput>, hits: Map<Branch, Count>, reports: Count }
+pub data SavedCorpus {
+  favored: List<SavedInput>,
+  hits: Map<Branch, Count>,
+  reports: Count,
+  benched: Set<InputId> = Set(),
+}
+
 pub data SavedInput { input: Input, charged: Trials, drought: Drought = Drought {} }
 
 pub spec fn SavedCorpus.inputs(self) -> [Input] { @favored.map(each => each.input) }
@@ -74,6 +84,7 @@ pub spec fn SavedCorpus.is_sound(self) -> Bool {
 pub spec fn Corpus.is_saved_as(self, saved: SavedCorpus) -> Bool {
   cover.are_made_of(@cover.members, saved.inputs())
     and @reports == saved.reports
+    and identical(@benched, saved.benched)
     and (every branch: Branch { @hits(branch) == (saved.hits.get(branch) else 0) })
     and every each in saved.favored {
       @usage(each.input.id)?.charged == each.charged and @drought(each.input.id) == each.drought
@@ -117,7 +128,7 @@ pub spec fn Corpus.has_droughts_of(self, earlier: Corpus) -> Bool {
 pub spec fn Corpus.has_issued(self, id: InputId) -> Bool { Int(id) <= @reports }
 
 pub fn Corpus.new() -> Corpus {
-  claim result.cover.members.is_empty() and result.reports == 0
+  claim result.cover.members.is_empty() and result.reports == 0 and result.benched.is_empty()
   claim every branch: Branch { result.hits(branch) == 0 }
 
   Corpus { cover: Cover.new() }
@@ -134,7 +145,7 @@ pub fn Corpus.saved(self) -> SavedCorpus {
   var hits = Map<Branch, Count>()
   for branch, sightings in @seen { hits[branch] = sightings.hits }
   proof cover.own_inputs_make_a_cover(@cover, favored.map(each => each.input))
-  SavedCorpus { favored, hits, reports: @reports }
+  SavedCorpus { favored, hits, reports: @reports, benched: @benched }
 }
 
 pub spec fn Corpus.holds_none(self) -> Bool {
@@ -159,7 +170,7 @@ pub fn Corpus.restore(saved: SavedCorpus) -> Corpus? {
   prove every i, each in saved.favored { identical(restored.members[i].input, each.input) }
 
   standings = restore_standings(saved.favored, seen)
-  Corpus { cover: restored, seen, standings, reports }
+  Corpus { cover: restored, seen, standings, reports, benched: saved.benched }
 }
 
 // The rarest branches are found now, so that the first grant is as fast as any other.
@@ -340,10 +351,11 @@ pub spec fn Corpus.hits_for_misses(self, input: Input) -> Int {
   if @are_rarest_hits(input, drought.hits) { drought.trials / 4 } else { 0 }
 }
 
-// What an input would cost if it were judged by one of its branches, and then its age.
-pub spec fn Corpus.rank(self, input: Input, branch: Branch) -> (Int, Int) {
+// Whether an input is benched, then what it would cost if it were judged by one of its branches,
+// and then its age.
+pub spec fn Corpus.rank(self, input: Input, branch: Branch) -> (Bool, Int, Int) {
   hits = max(@hits(branch), @hits_for_misses(input))
-  (cost.exact(@trials_on(input.id), input.run_time, hits), Int(input.id))
+  (@benched.has(input.id), cost.exact(@trials_on(input.id), input.run_time, hits), Int(input.id))
 }
 
 // Judged by its rarest branch, an input ranks ahead of every favored one, by any of theirs.
@@ -356,13 +368,13 @@ pub spec fn Corpus.is_first_choice(self, input: Input) -> Bool {
 }
 
 // Whatever the formula, a rare branch is never passed over for commoner ones, if its input is no
-// slower, has had no more trials, and isn't in a drought that outweighs its hits.
+// slower, has had no more trials, and is neither benched nor in a drought that outweighs its hits.
 pub proof fn rare_is_not_passed_over(corpus: Corpus, chosen: Input, other: Input, rare: Branch) {
   require corpus.is_first_choice(chosen)
   require cover.holds(corpus.cover.members, other), other.branches.has(rare)
   require other.run_time <= chosen.run_time
   require corpus.trials_on(other.id) <= corpus.trials_on(chosen.id)
-  require corpus.hits_for_misses(other) <= corpus.hits(rare)
+  require corpus.hits_for_misses(other) <= corpus.hits(rare), not corpus.benched.has(other.id)
   claim any branch in chosen.branches { corpus.hits(branch) <= corpus.hits(rare) }
 
   prove every branch in chosen.branches {
@@ -372,7 +384,7 @@ pub proof fn rare_is_not_passed_over(corpus: Corpus, chosen: Input, other: Input
 }
 
 // Returns the favored input with the lowest cost, its run time, and how many reports have reached
-// its rarest branch. A tie goes to the older input.
+// its rarest branch. Benched inputs come last, and a tie goes to the older.
 pub fn Corpus.choose(edit self) -> (InputId, RunTime, Count) {
   require not @cover.members.is_empty()
   claim any member in @cover.members {
@@ -384,35 +396,37 @@ pub fn Corpus.choose(edit self) -> (InputId, RunTime, Count) {
   claim @cover.favors(result.0) and @has_issued(result.0)
   claim every id: InputId { @usage(id) == (old self).usage(id) }
 
-  var best = 0, lowest = (Cost { high: i128.max_value(), low: 0 }, 0)
+  var best = 0, lowest = (true, Cost { high: i128.max_value(), low: 0 }, 0)
   var best_hits: Count = 0
   for at, member in @cover.members {
     invariant every id: InputId { @standings.get(id)?.usage == (old self).usage(id) }
     invariant every id: InputId { @standings.get(id)?.drought == (old self).drought(id) }
     invariant standings_fit(@standings, @cover.members, @seen)
     invariant if at == 0 {
-      lowest.0.high == i128.max_value()
+      lowest.0 and lowest.1.high == i128.max_value()
     } else {
       best < at
         and (old self).are_rarest_hits(@cover.members[best].input, best_hits)
         and any rarest in @cover.members[best].input.branches {
-          (lowest.0.value(), lowest.1) == (old self).rank(@cover.members[best].input, rarest)
+          (lowest.0, lowest.1.value(), lowest.2)
+            == (old self).rank(@cover.members[best].input, rarest)
         }
     }
 
     invariant every i in 0..at {
       every branch in @cover.members[i].input.branches {
-        (lowest.0.value(), lowest.1) <= (old self).rank(@cover.members[i].input, branch)
+        (lowest.0, lowest.1.value(), lowest.2) <= (old self).rank(@cover.members[i].input, branch)
       }
     }
 
     input = member.input
+    is_benched = @benched.has(input.id)
     edit standing = @standings[input.id]
 
     // An input that loses on its old count would lose on its new one, so few have to be looked up.
-    if standing.rank(input, standing.rarest_hits) > lowest { continue }
+    if standing.rank(input, is_benched, standing.rarest_hits) > lowest { continue }
     standing.refresh(input.branches, @seen)
-    rank = standing.rank(input, standing.drought.counted_hits(standing.rarest_hits))
+    rank = standing.rank(input, is_benched, standing.drought.counted_hits(standing.rarest_hits))
     if rank < lowest { (best, best_hits, lowest) = (at, standing.rarest_hits, rank) }
   }
 
@@ -456,6 +470,27 @@ pub fn Corpus.settle(edit self, input: InputId, granted: Trials, charge: Trials)
   if edit @standings.get(input) is some(standing) { standing.usage.settle(granted, charge) }
 }
 
+// A grant that ran clears the bench. One that didn't benches its input, unless every other favored
+// input is there already, and then they all get another turn.
+pub spec fn Corpus.has_ended_turn(self, earlier: Corpus, input: InputId, has_run: Bool) -> Bool {
+  is_another_due = any member in earlier.cover.members {
+    member.input.id != input and not earlier.benched.has(member.input.id)
+  }
+
+  every id: InputId {
+    @benched.has(id)
+      == (not has_run and is_another_due and (id == input or earlier.benched.has(id)))
+  }
+}
+
+pub fn Corpus.end_turn(edit self, input: InputId, has_run: Bool) {
+  claim @has_ended_turn(old self, input, has_run)
+  claim identical(self, Corpus { ..old self, benched: @benched })
+
+  if not has_run { @benched.add(input) }
+  if has_run or @cover.members.all(member => @benched.has(member.input.id)) { @benched.clear() }
+}
+
 // An input's drought has been lengthened, if it's still favored, and no other's.
 pub spec fn Corpus.has_lengthened(
   self,
@@ -483,8 +518,8 @@ pub fn Corpus.count_reported(edit self, input: InputId, hits: Count, trials: Cou
   }
 }
 
-fn Standing.rank(self, input: Input, hits: Count) -> (Cost, Int) {
-  (Cost(@usage.total(), input.run_time, hits), Int(input.id))
+fn Standing.rank(self, input: Input, is_benched: Bool, hits: Count) -> (Bool, Cost, Int) {
+  (is_benched, Cost(@usage.total(), input.run_time, hits), Int(input.id))
 }
 
 // Brings `rarest_hits` up to date. That takes one lookup, unless a report has reached the rarest

@@ -173,6 +173,13 @@ pub type Scheduler {
     }
   }
 
+  // **Work that can't run.** Only settling a grant changes what's benched.
+  claim every method except [settle] {
+    every at, was in old @targets {
+      at < @targets.size and identical(@targets[at].corpus.benched, was.corpus.benched)
+    }
+  }
+
   // **Stalls.** The trials that count as held, for a target or an input, are those of its open
   // grants.
   claim every _, grant in @budget.open {
@@ -408,12 +415,19 @@ export fn Scheduler.next(edit self) -> Next {
     }
   }
 
-  // **Rarity.** It's for the favored input that has the lowest cost, of an active target.
+  // **Rarity.** It's for an active target's first choice among its favored inputs.
   claim if result is :work(grant) {
     served = was[Int(grant.target)]
     served.is_active() and any member in served.corpus.cover.members {
       member.input.id == grant.input and served.corpus.is_first_choice(member.input)
     }
+  }
+
+  // **Work that can't run.** However cheap a benched input is, it never goes before one that isn't.
+  claim if result is :work(grant) {
+    served = was[Int(grant.target)].corpus
+    not served.benched.has(grant.input)
+      or every member in served.cover.members { served.benched.has(member.input.id) }
   }
 
   // **Minimum share.** A round only ends when no active target is owed anything. Each is then owed
@@ -620,8 +634,18 @@ export fn Scheduler.settle(edit self, grant: GrantId, used: Trials) fails Settle
     }
   }
 
-  // No grant is free. If one left its target or its input where it had been in the line, that could
-  // be handed out for ever, while the rest starved.
+  // **Work that can't run.** An input that didn't run waits for the others of its target.
+  claim if succeeds and (old @budget).open.get(grant) is some(given) {
+    every at, was in old @targets {
+      if at == Int(given.target) {
+        @targets[at].corpus.has_ended_turn(was.corpus, given.input, has_run: used > 0)
+      } else {
+        identical(@targets[at].corpus.benched, was.corpus.benched)
+      }
+    }
+  }
+
+  // No grant is free, or work that can't run would never grow any costlier.
   claim if succeeds and (old @budget).open.get(grant) is some(given) {
     was = (old @targets)[Int(given.target)]
     now = @targets[Int(given.target)]
@@ -635,6 +659,7 @@ export fn Scheduler.settle(edit self, grant: GrantId, used: Trials) fails Settle
   charge = if used == 0 { closed.trials } else { used }
   edit served = @targets[Int(closed.target)]
   served.corpus.settle(closed.input, closed.trials, charge)
+  served.corpus.end_turn(closed.input, has_run: used > 0)
   served.since_discovery.settle(closed.trials, charge)
 
   origin = @origins.swap_remove(grant) else return

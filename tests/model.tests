@@ -7,7 +7,7 @@ import ../cover { InputId }
 import ../fuzzsched { Next, Progress, Scheduler, Settings }
 import ../target { TargetId }
 
-data Saved { id: Int, branches: List<u64>, micros: Int, charged: Int = 0 }
+data Saved { id: Int, branches: List<u64>, micros: Int, charged: Int = 0, is_benched: Bool = false }
 
 data ModelTarget {
   minimum: Int,
@@ -140,8 +140,10 @@ fn Model.cost(self, at: Int, input: Saved) -> Integer {
 
 // The favored inputs are oldest first, so a tie goes to the older.
 fn Model.cheapest(self, at: Int) -> Saved {
-  var best = @targets[at].favored[0]
-  for input in @targets[at].favored {
+  ready = @targets[at].favored.filter(input => not input.is_benched)
+  choices = if ready.is_empty() { @targets[at].favored } else { ready }
+  var best = choices[0]
+  for input in choices {
     if @cost(at, input).compare(@cost(at, best)) < 0 { best = input }
   }
 
@@ -207,6 +209,11 @@ fn Model.settle(edit self, grant: Grant, used: Int) {
   served.charged_since_discovery += charge
   for edit input in served.favored {
     if input.id == Int(grant.input) { input.charged += charge }
+    if input.id == Int(grant.input) and used == 0 { input.is_benched = true }
+  }
+
+  if used > 0 or served.favored.all(input => input.is_benched) {
+    for edit input in served.favored { input.is_benched = false }
   }
 }
 
