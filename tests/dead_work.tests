@@ -2,7 +2,7 @@
 import ../budget { Grant }
 import ../fuzzsched { Scheduler, Settings }
 import ../target { TargetId }
-import ./helpers { a }
+import ./helpers { a, b, seeded }
 
 // What one worker did. `run` has the trials that were run, by target and input.
 data Tally { run: Map<(Int, Int), Int> = Map(), in_a_row: Int = 0 }
@@ -61,6 +61,17 @@ test "an input whose first grants come back unused goes on to get its part" {
   }
 
   expect failures == 3 and tally.trials(a, 1) >= 40_000 and tally.trials(a, 2) >= 40_000
+}
+
+test "a target that can't run doesn't hold up the last trials" {
+  var scheduler = seeded(Settings { budget: 100_500, bonus_per_round: 100 }, [1000])
+  _ = scheduler.report(scheduler.add_target(10), [1], 1s)
+  expect scheduler.finish(200, [], grant => grant.target == b).trials(a, 1) == 100_500
+}
+
+test "with no bonus, a target that can't run doesn't shut out one that has no minimum share" {
+  var scheduler = seeded(Settings { budget: 1000, bonus_per_round: 0 }, [0, 50])
+  expect scheduler.finish(200, [], grant => grant.target == b).trials(a, 1) == 1000
 }
 
 type Few = Int where 0 <= it <= 2
