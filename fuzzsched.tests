@@ -161,11 +161,7 @@ type Few = Int where 0 <= it <= 3
 // For each of a target's inputs, `runs` has the most trials that a worker ever gets through.
 data Sketch { minimum_share: Few, runs: [Few; 2] }
 
-test "an engagement finishes if any input that has a share can run" (
-  budget: u8,
-  bonus: Few,
-  sketches: [Sketch; 3],
-) {
+test "an engagement finishes if any input can run" (budget: u8, bonus: Few, sketches: [Sketch; 3]) {
   var scheduler = engagement(budget, bonus, max_grant: 3)
   for sketch in sketches {
     id = scheduler.add_seeded(sketch.minimum_share)
@@ -179,11 +175,7 @@ test "an engagement finishes if any input that has a share can run" (
     grants += 1
   }
 
-  // With no bonus, the minimums can fill every round, and then a target without one has no share.
-  has_spare = bonus > 0 or not 0 < sketches.sum(sketch => sketch.minimum_share) <= budget
-  can_run = sketches.any(
-    sketch => (has_spare or sketch.minimum_share > 0) and sketch.runs.any(most => most > 0)
-  )
+  can_run = sketches.any(sketch => sketch.runs.any(most => most > 0))
   expect scheduler.progress().spent == if can_run { budget } else { 0 }
 }
 

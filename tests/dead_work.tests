@@ -148,3 +148,49 @@ test "whatever came before, an input that can run is soon tried" (
   // Each of the four inputs is tried once, for each time that the seed is.
   expect scheduler.longest_wait(failures, restarts) < 4 * (seed_failures + 1)
 }
+
+data FlakyTarget { minimum_share: Few, inputs: [Flaky; 2] }
+
+test "whatever came before, a target that can run is soon tried" (
+  grants: u8,
+  bonus: Few,
+  share: Few,
+  seed_failures: Few,
+  others: [FlakyTarget; 2],
+  restarts: Bool,
+) {
+  var scheduler = small_engagement(20 * bonus)
+  var failures = Map.of_pairs([((0, 1), Int(seed_failures))])
+  _ = scheduler.add_veteran(share, reports: 0)
+  scheduler.warm_up(grants)
+  for other in others {
+    scheduler.add_flaky(scheduler.add_target(other.minimum_share), other.inputs, edit failures)
+  }
+
+  // Each time that it's tried, it may first wait for the shares, and then for each target once.
+  shares = share + others.sum(other => other.minimum_share)
+  expect scheduler.longest_wait(failures, restarts) <= (shares + 3) * (seed_failures + 1)
+}
+
+test "a target that can't run doesn't use up the bonus that another would have had" {
+  var scheduler = seeded(Settings { budget: 1 << 40, bonus_per_round: 10, max_grant: 5 }, [10, 0])
+  scheduler.warm_up(1000)
+  dead = scheduler.add_target(each(0, 5))
+  _ = scheduler.report(dead, [1], 100us)
+  expect scheduler.finish(2, [], grant => grant.target == dead).trials(b, 1) >= 50
+}
+
+test "if nothing can run, the rounds go on, and everything is tried again" {
+  var scheduler = seeded(Settings { budget: 1000, bonus_per_round: each(0, 20) }, [5, 0])
+  _ = scheduler.report(a, [2], 1s)
+  for _ in 0..3 {
+    var tally = Tally {}
+    round = scheduler.progress().round
+    for _ in 0..20 {
+      :work(grant) = scheduler.next() else panic("there should be work")
+      tally.work(edit scheduler, grant, is_dead: true, reached: [])
+    }
+
+    expect tally.run.size == 3 and scheduler.progress().round > round
+  }
+}
