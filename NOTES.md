@@ -19,12 +19,14 @@
 5. Every active target gets its minimum share in each round, however long it has been stalled, as
    far as the budget goes.
 6. Effort goes where it's likely to pay: to inputs that reach rare branches, and, beyond the
-   minimums, never to a target that's more stalled than another active one.
+   minimums, never to a target that's more stalled than another active one. Rule 9 comes first.
 7. A harness that saves each kept input, and deletes those that are dropped, holds exactly the
    favored inputs. No id ever names two inputs of one target, but a resume forgets the reports
    that came after its save, and may give their ids again.
 8. Nothing that a harness passes in makes a call panic, since that would cost it the scheduler.
-9. A target or an input that can't run never keeps the others from their turn.
+9. A target or an input that can't run never keeps the others from their turn. With one worker, the
+   grants in a row that it takes have a bound that doesn't grow with the budget, or with the trials
+   and reports so far. It stays favored and active, and is tried again.
 10. If a harness always resumes from its latest save, and counts truly, then however often it
     crashes, the trials run never exceed the budget, and no grant id is given twice. After a resume,
     the budget is the one in that save.
@@ -68,9 +70,11 @@
 - Reports cost no trials, and are accepted from paused targets and after the budget is spent.
 - A run time under a microsecond counts as one microsecond when trials are shared out.
 - A time over 2^60 microseconds, such as `Duration::MAX`, is out of range.
-- A target that can't run is still handed out, like any stalled one, until it's paused. So if no
-  target that has a share can run, `next` never says that the engagement has finished.
-- With no bonus, a target whose minimum share is 0 gets nothing while the others' fill each round.
+- If nothing can run, everything is handed out in turn, the rounds go on, and `next` never says that
+  the engagement has finished.
+- One unused grant benches its target, even if its other inputs can run. A new input is never
+  benched, even a faster copy of one that was.
+- With no bonus, a target whose minimum share is 0 gets nothing while the others' shares are run.
 - Grants never expire. One that's settled for more than it gave is refused, and stays open.
 - The allowance shortens a grant, but not a share or a bonus, and has no say in when a round begins.
 - A cut lowers the allowance to the trials that are still available, if it was more. A top-up never

@@ -144,7 +144,7 @@ changes. The other answers come first. An engagement that has never been saved h
 A new budget never raises the allowance, but cuts it if fewer trials are then available.
 
 **Resuming** gives back the settings, targets, pauses, favored inputs and their ids, rarity,
-charges, stalls, the round and the open grants. There are three differences:
+charges, stalls, what's benched, the round and the open grants. There are three differences:
 
 - The save's whole allowance counts as spent, since it may have been run. If you know how many
   trials were run under grants given after the save, pass `Some(count)`, and only those are spent. A
@@ -203,6 +203,12 @@ Saves are written in the second format, and those in the first are still read.
   counts in full against its input and its target. The input is *benched*: it goes after its
   target's other inputs, until one of them runs or all have failed too. So each input can waste one
   grant for every one that runs, and those come out of its target's share.
+- **A target that can't run.** The target is benched too: it gets no more than its minimum share,
+  until any grant runs or every active target has failed. Meanwhile a bonus that it leaves unused
+  goes to the others, and so does its share, if one of them has none. With one worker, another
+  target is tried within two rounds' minimum shares and two grants for each target, whatever the
+  budget or the past. But its own share is still granted, so a share of 1,000 on a one-second input
+  is 1,000 failed grants in each round. Pause a target that you know is broken.
 - **How many trials.** At most `max_grant` (1,000), and as many as fit in `grant_time` (a second).
 
 With 65,900 branches and 1,100 favored inputs, a report of 1,000 branches took 9 to 16 µs, and a
@@ -254,9 +260,12 @@ sample harness just stops, and resumes when it's started again.
   if the budget was too small from the start, if a target joins or is unpaused late, or after a cut
   or a crash.
 - **Early stops.** Trials go back to a share or to the bonus exactly as "Stopping early" says.
-- **Stalls.** A target only gets more than its minimum if no active target is less stalled. Its
-  stall is the trials that were charged to it since it last reached a new branch, and those in its
-  open grants. Nothing but a new branch resets it.
+- **Stalls.** A target only gets more than its minimum if no active target is less stalled, apart
+  from benched ones. Its stall is the trials that were charged to it since it last reached a new
+  branch, and those in its open grants. Nothing but a new branch resets it.
+- **Work that can't run.** Inputs and targets are benched, and come back, exactly as "How it
+  decides" says, and their unused trials are passed on as it says. A benched input never goes before
+  one of its target's that isn't. A benched target gets only its share while an active one isn't.
 - **Charges.** Settling a grant charges its target with the trials that were run, or with all of
   them if none were. It charges its input too, if that's still favored. Those counts stop at
   2^63 - 1.
@@ -281,20 +290,17 @@ sample harness just stops, and resumes when it's started again.
 The proofs are about one call at a time, and leave out the Rust wrapper and the sample harness.
 Every call is proved to end, but not how soon.
 
-**It isn't proved that a target which can't run lets the rest have their turn,** only that it's
-charged. Today one can hold up the last trials for millions of grants. [REVIEWS.md](REVIEWS.md) has the cases.
-
 ## What's only tested, or checked at run time
 
 - **Against a plain model,** on small numbers and huge ones: which inputs are dropped when there's a
   choice, and the order of each list.
 - **On examples:** that a branch that's ten times as rare ends up with ten times the time.
 - **On random cases:** that a resumed scheduler goes on answering as the original would have, and
-  that the trials really run, over many crashes and changes of budget, fit the budget in force. That
-  a target whose workers stop early runs about as many trials as if they hadn't. That each input gets
-  a real part of the trials, beside a branch that isn't reached again. Also that an engagement
-  finishes beside work that can't run, but only with budgets up to 255, and with no reports but the
-  seeds'.
+  that the trials really run, over many crashes and changes of budget, fit the budget in force.
+- **What the rules add up to,** also on random cases. A target whose workers stop early runs about
+  as many trials as if they hadn't. Each input gets a real part of the trials, beside a branch that
+  isn't reached again. Work that can't run takes only so many grants in a row, and the engagement
+  finishes if anything can run.
 - **From Rust:** up to eight threads, an abort, and killing the sample harness, though not a power
   cut. Also that long paths don't slow a grant down, and that a large save and resume each take
   under a second.

@@ -11,8 +11,8 @@ import ./corpus { Corpus, Verdict }
 import ./cover { Branch, InputId, RunTime }
 import ./envelope
 import ./target {
-  SavedTarget, Target, TargetId, can_pay_minimums, next_in_line, renew_shares, total_minimum,
-  total_owed,
+  SavedTarget, Target, TargetId, can_pay_minimums, clear_bench, next_in_line, renew_shares,
+  total_minimum, total_owed,
 }
 import ./usage { Count, Trials, capped }
 
@@ -176,7 +176,9 @@ pub type Scheduler {
   // **Work that can't run.** Only settling a grant changes what's benched.
   claim every method except [settle] {
     every at, was in old @targets {
-      at < @targets.size and identical(@targets[at].corpus.benched, was.corpus.benched)
+      at < @targets.size
+        and @targets[at].is_benched == was.is_benched
+        and identical(@targets[at].corpus.benched, was.corpus.benched)
     }
   }
 
@@ -232,6 +234,7 @@ export fn Scheduler.add_target(edit self, minimum_share: Trials) -> TargetId {
   claim Int(result) == (old @targets).size and @targets.size == Int(result) + 1
   claim not @targets[Int(result)].is_paused and @targets[Int(result)].stalled_for() == 0
   claim every branch: Branch { @targets[Int(result)].corpus.hits(branch) == 0 }
+  claim not @targets[Int(result)].is_benched and @targets[Int(result)].corpus.benched.is_empty()
 
   @targets.push(Target { corpus: Corpus.new(), minimum_share, owed: minimum_share })
   TargetId(@targets.size - 1)
@@ -430,6 +433,12 @@ export fn Scheduler.next(edit self) -> Next {
       or every member in served.cover.members { served.benched.has(member.input.id) }
   }
 
+  // However little it has stalled, a benched target only gets its share while one isn't benched.
+  claim if result is :work(grant) and was[Int(grant.target)].is_benched {
+    grant.trials <= was[Int(grant.target)].due(@round != old @round)
+      or every other in was { other.is_benched or not other.is_active() }
+  }
+
   // **Minimum share.** A round only ends when no active target is owed anything. Each is then owed
   // its whole share again, and only a grant to that target pays it off.
   claim if @round != old @round {
@@ -494,12 +503,14 @@ export fn Scheduler.next(edit self) -> Next {
     total_owed(@targets) <= @budget.available
   }
 
-  // **Stalls.** A target only gets more than its minimum if no active one is owed, or less stalled.
+  // **Stalls.** A target only gets more than its minimum if no active one is owed, or less stalled,
+  // apart from any that it goes before because they're benched.
   claim if result is :work(grant) {
     served = was[Int(grant.target)]
     grant.trials <= served.due(@round != old @round) or every other in was {
       not other.is_active()
-        or (other.due(@round != old @round) == 0 and served.stalled_for() <= other.stalled_for())
+        or (other.due(@round != old @round) == 0
+          and (served.is_benched, served.stalled_for()) <= (other.is_benched, other.stalled_for()))
     }
   }
 
@@ -570,8 +581,9 @@ export fn Scheduler.next(edit self) -> Next {
 
 // Closes a grant, of which `used` trials were run, and returns the rest to the budget. Every
 // grant has to be settled, even if its worker has died. If none were run, its input and its target
-// still lose their place in the line, as if all had been. If you stop at a discovery, report it
-// first, and the rest then goes back to the share or the bonus that it came from.
+// are charged as if all had been, and wait for the others to have a turn. If you stop at a
+// discovery, report it first, and the rest then goes back to the share or the bonus that it came
+// from.
 export fn Scheduler.settle(edit self, grant: GrantId, used: Trials) fails SettleError {
   claim never panics
   claim terminates
@@ -588,21 +600,31 @@ export fn Scheduler.settle(edit self, grant: GrantId, used: Trials) fails Settle
   // **Allowance.** They don't come back to that.
   claim @budget.allowance == old @budget.allowance
 
-  // **Early stops.** If its target has made a discovery, a grant that ran only costs its share or
-  // the bonus what it ran. No other trials go back to either.
   claim if succeeds and (old @budget).open.get(grant) is some(given) {
     origin = (old @origins).get(grant)
     seen = (old @targets)[Int(given.target)].corpus.branches_hit()
-    rest = if used > 0 and seen > (origin?.branches_seen else seen) {
-      given.trials - used
-    } else {
-      0
+
+    // **Early stops.** If its target has made a discovery, a grant that ran only costs its share or
+    // the bonus what it ran.
+    has_stopped_early = used > 0 and seen > (origin?.branches_seen else seen)
+    to_share = has_stopped_early and origin?.source == :share
+
+    // **Work that can't run.** It costs no bonus while another target is ready for that, and its
+    // share is passed on if one that's ready has none.
+    is_passed_on = used == 0 and any at, other in old @targets {
+      at != Int(given.target)
+        and other.is_active()
+        and not other.is_benched
+        and (origin?.source == :bonus or (origin?.source == :share and other.minimum_share == 0))
     }
 
-    @bonus_left == capped(old @bonus_left + if origin?.source == :bonus { rest } else { 0 })
+    // No other trials go back to a share or to the bonus.
+    to_bonus = is_passed_on or (has_stopped_early and origin?.source == :bonus)
+    rest = given.trials - used
+    @bonus_left == capped(old @bonus_left + if to_bonus { rest } else { 0 })
       and every at, was in old @targets {
-        is_own_share = at == Int(given.target) and origin?.source == :share
-        @targets[at].owed == capped(was.owed + if is_own_share { rest } else { 0 })
+        @targets[at].owed
+          == capped(was.owed + if to_share and at == Int(given.target) { rest } else { 0 })
       }
   }
 
@@ -645,6 +667,18 @@ export fn Scheduler.settle(edit self, grant: GrantId, used: Trials) fails Settle
     }
   }
 
+  // A target waits in the same way, until any grant is run, or no other active one is left to try.
+  claim if succeeds and (old @budget).open.get(grant) is some(given) {
+    is_another_due = any at, other in old @targets {
+      at != Int(given.target) and other.is_active() and not other.is_benched
+    }
+
+    every at, was in old @targets {
+      @targets[at].is_benched
+        == (used == 0 and is_another_due and (at == Int(given.target) or was.is_benched))
+    }
+  }
+
   // No grant is free, or work that can't run would never grow any costlier.
   claim if succeeds and (old @budget).open.get(grant) is some(given) {
     was = (old @targets)[Int(given.target)]
@@ -661,22 +695,27 @@ export fn Scheduler.settle(edit self, grant: GrantId, used: Trials) fails Settle
   served.corpus.settle(closed.input, closed.trials, charge)
   served.corpus.end_turn(closed.input, has_run: used > 0)
   served.since_discovery.settle(closed.trials, charge)
+  served.is_benched = used == 0
 
-  origin = @origins.swap_remove(grant) else return
-  reported = min(used, served.corpus.reports - origin.reports)
-  if reported > 0 {
-    served.corpus.count_reported(closed.input, origin.rarest_hits, reported)
-  }
+  if @origins.swap_remove(grant) is some(origin) {
+    reported = min(used, served.corpus.reports - origin.reports)
+    if reported > 0 {
+      served.corpus.count_reported(closed.input, origin.rarest_hits, reported)
+    }
 
-  // Later rounds may have begun by now, so a share or the bonus can grow past its usual size.
-  if used > 0 and served.corpus.branch_count() > origin.branches_seen {
+    // Later rounds may have begun by now, so a share or the bonus can grow past its usual size.
     rest = closed.trials - used
-    match origin.source {
-      :share => served.owed = served.owed.saturating_add(rest)
-      :bonus => @bonus_left = @bonus_left.saturating_add(rest)
-      :leftover => {}
+    has_stopped_early = used > 0 and served.corpus.branch_count() > origin.branches_seen
+    if has_stopped_early and origin.source is :share {
+      served.owed = served.owed.saturating_add(rest)
+    } else if has_stopped_early and origin.source is :bonus {
+      @bonus_left = @bonus_left.saturating_add(rest)
+    } else if used == 0 and @targets.any(each => origin.source.can_pass_to(each)) {
+      @bonus_left = @bonus_left.saturating_add(rest)
     }
   }
+
+  if used > 0 or not @targets.any(each => each.is_ready()) { clear_bench(edit @targets) }
 }
 
 // Lists a target's favored inputs, slowest first. Between them, they reach every branch that has
@@ -756,6 +795,16 @@ fn Scheduler.can_begin_round(self) -> Bool {
   @bonus_left == 0
     and not @targets.any(each => each.is_owed())
     and can_pay_minimums(@targets, @budget.available)
+}
+
+// Says whether a grant that came back unused should join the bonus, for this target's sake. One
+// that has a minimum share doesn't need another's, since the next round gives it a turn.
+fn Source.can_pass_to(self, target: Target) -> Bool {
+  match self {
+    :share => target.is_ready() and target.minimum_share == 0
+    :bonus => target.is_ready()
+    :leftover => false
+  }
 }
 
 fn Settings.grant_size(self, run_time: RunTime) -> GrantSize {

@@ -17,6 +17,9 @@ pub data Target {
   // The larger this is, the more stalled the target is.
   since_discovery: Usage = Usage {},
   is_paused: Bool = false,
+
+  // It's waiting for the others to have a turn, since a grant came back unused.
+  is_benched: Bool = false,
 }
 
 // All that a save holds of a target. The trials that workers hold are known from the open grants.
@@ -26,6 +29,7 @@ pub data SavedTarget {
   owed: Trials,
   charged_since_discovery: Trials,
   is_paused: Bool,
+  is_benched: Bool = false,
 }
 
 pub spec fn Target.is_saved_as(self, saved: SavedTarget) -> Bool {
@@ -34,6 +38,7 @@ pub spec fn Target.is_saved_as(self, saved: SavedTarget) -> Bool {
     and @owed == saved.owed
     and @since_discovery.charged == saved.charged_since_discovery
     and @is_paused == saved.is_paused
+    and @is_benched == saved.is_benched
 }
 
 pub fn Target.saved(self) -> SavedTarget {
@@ -45,6 +50,7 @@ pub fn Target.saved(self) -> SavedTarget {
     owed: @owed,
     charged_since_discovery: @since_discovery.charged,
     is_paused: @is_paused,
+    is_benched: @is_benched,
   }
 }
 
@@ -62,6 +68,7 @@ pub fn Target.restore(saved: SavedTarget) -> Target? {
     owed: saved.owed,
     since_discovery: Usage { charged: saved.charged_since_discovery },
     is_paused: saved.is_paused,
+    is_benched: saved.is_benched,
   }
 }
 
@@ -74,6 +81,8 @@ pub fn Target.is_active(self) -> Bool {
 
 pub fn Target.is_owed(self) -> Bool { @is_active() and @owed > 0 }
 
+pub fn Target.is_ready(self) -> Bool { @is_active() and not @is_benched }
+
 pub spec fn Target.due(self, is_new_round: Bool) -> Int {
   if is_new_round { @minimum_share } else { @owed }
 }
@@ -85,7 +94,7 @@ pub spec fn Target.stalled_for(self) -> Int {
 // Of two active targets, the one with the lower place is served first.
 pub spec fn Target.place(self, is_new_round: Bool) -> (Int, Int) {
   due = @due(is_new_round)
-  if due > 0 { (0, @minimum_share - due) } else { (1, @stalled_for()) }
+  if due > 0 { (0, @minimum_share - due) } else { (1 + Int(@is_benched), @stalled_for()) }
 }
 
 pub spec fn total_owed(targets: [Target]) -> Int {
@@ -115,15 +124,24 @@ pub fn renew_shares(edit targets: List<Target>) {
   for edit target in targets { target.owed = target.minimum_share }
 }
 
+pub fn clear_bench(edit targets: List<Target>) {
+  claim targets.size == (old targets).size
+  claim every at, was in old targets { identical(targets[at], Target { ..was, is_benched: false }) }
+
+  for edit target in targets { target.is_benched = false }
+}
+
 // Returns the position of the active target that's served next. Those that are owed trials come
 // first, and take turns, so that a budget too small for them all is spread a grant at a time. After
-// that it's the least stalled. A tie goes to the older target.
+// that it's the least stalled, with those that are benched last. A tie goes to the older target.
 pub fn next_in_line(targets: [Target]) -> Size {
   require targets.any(target => target.is_active())
   claim result < targets.size and targets[result].is_active()
   claim targets[result].owed > 0 or every other in targets {
     if other.is_active() {
-      other.owed == 0 and targets[result].stalled_for() <= other.stalled_for()
+      other.owed == 0
+        and (targets[result].is_benched, targets[result].stalled_for())
+          <= (other.is_benched, other.stalled_for())
     }
   }
 
@@ -138,10 +156,10 @@ pub fn next_in_line(targets: [Target]) -> Size {
 
 fn Target.rank(self) -> (Int, Int) {
   if not @is_active() {
-    (2, 0)
+    (3, 0)
   } else if @owed > 0 {
     (0, @minimum_share - @owed)
   } else {
-    (1, @since_discovery.total())
+    (if @is_benched { 2 } else { 1 }, @since_discovery.total())
   }
 }

@@ -12,6 +12,7 @@ data Saved { id: Int, branches: List<u64>, micros: Int, charged: Int = 0, is_ben
 data ModelTarget {
   minimum: Int,
   is_paused: Bool = false,
+  is_benched: Bool = false,
   reports: List<List<u64>> = [],
   favored: List<Saved> = [],
   charged_since_discovery: Int = 0,
@@ -33,6 +34,9 @@ data Given {
 
   // The round in which its unused trials could be granted again, and how many those were.
   returned: (Int, Int) = (0, 0),
+
+  // The round whose bonus it was added to, since it couldn't run.
+  passed_on: Int? = none,
 }
 
 data Model {
@@ -111,7 +115,9 @@ fn Model.granted_this_round(self, at: Int) -> Int {
 fn Model.owed(self, at: Int) -> Int { @targets[at].minimum - @granted_this_round(at) }
 
 fn Model.bonus_left(self) -> Int {
-  @settings.bonus_per_round - @net_trials_where(given => given.part == :bonus)
+  @settings.bonus_per_round
+    - @net_trials_where(given => given.part == :bonus)
+    + @trials_where(given => given.passed_on == @round)
 }
 
 fn Model.stall(self, at: Int) -> Int {
@@ -150,15 +156,19 @@ fn Model.cheapest(self, at: Int) -> Saved {
   best
 }
 
+fn Model.active(self) -> List<Int> {
+  List
+    .filled_by(@targets.size, at => at)
+    .filter(at => not @targets[at].is_paused and @targets[at].favored.size > 0)
+}
+
 fn Model.next(edit self) -> Next {
   now = @progress()
   if now.available == 0 {
     return if now.held == 0 { :finished } else { :wait }
   }
 
-  active = List
-    .filled_by(@targets.size, at => at)
-    .filter(at => not @targets[at].is_paused and @targets[at].favored.size > 0)
+  active = @active()
   if active.is_empty() { return :no_active_target }
   if @allowance == 0 { return :save_first }
 
@@ -168,7 +178,7 @@ fn Model.next(edit self) -> Next {
   short = active.filter(at => @owed(at) > 0)
   is_bonus = short.is_empty()
   line = if is_bonus {
-    active.sorted_by(at => @stall(at))
+    active.sorted_by(at => (@targets[at].is_benched, @stall(at)))
   } else {
     short.sorted_by(at => @granted_this_round(at))
   }
@@ -196,8 +206,16 @@ fn Model.next(edit self) -> Next {
 }
 
 fn Model.settle(edit self, grant: Grant, used: Int) {
+  @targets[Int(grant.target)].is_benched = used == 0
+  ready = @active().filter(at => not @targets[at].is_benched)
+  if used > 0 or ready.is_empty() {
+    for edit each in @targets { each.is_benched = false }
+  }
+
   edit given = @history.first_where(each => each.grant.id == grant.id) else panic("it was given")
   given.used = used
+  takers = if given.part == :share { ready.filter(at => @targets[at].minimum == 0) } else { ready }
+  if used == 0 and given.part != :leftover and not takers.is_empty() { given.passed_on = @round }
 
   edit served = @targets[Int(grant.target)]
   given.reported = min(used, served.reports.size - given.reports)
