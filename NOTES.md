@@ -37,6 +37,7 @@
     ids, rarity, charges, stalls and the round are as they were.
 14. Setting the budget to what it already is changes no later answer.
 15. Stopping early at a discovery doesn't cost a target its part of the budget.
+16. A resumed sample harness runs each target's own contract, or refuses to start.
 
 ## Other rules
 - A target is active once it has a favored input, unless it's paused. An input that reaches no
@@ -88,3 +89,5 @@
   the grants that were open, and doesn't run them again.
 - The sample harness stops if it can't store a save, if its folder's save is damaged, or if another
   harness is using the folder. It never starts afresh over a save.
+- The sample harness takes a contract that has the saved name to be the same one, even if its code
+  has changed. It refuses a repeat among the contracts offered even if the folder has no save yet.

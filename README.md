@@ -23,7 +23,8 @@ vault       61144        16        1  drain the vault
 ```
 
 Add `-- FOLDER` to have it save there as it goes, with its inputs and findings. If it's killed, the
-same command carries on from its last save. It needs Rust 1.89 or later.
+same command carries on from its last save. It knows each contract by its name, and refuses a name
+that's repeated. It needs Rust 1.89 or later.
 
 ## Use it
 

@@ -1,10 +1,22 @@
 //! Toy contracts, which stand in for a client's instrumented code.
+use crate::Result;
+use std::collections::HashSet;
 
 #[derive(Clone, Copy)]
 pub struct Contract {
+    /// A save knows the contract by this alone.
     pub name: &'static str,
     /// Runs an input, lists the branches that it takes, and says whether it broke a rule.
     pub call: fn(&[u8], &mut Vec<u64>) -> bool,
+}
+
+/// Refuses a repeated name, since a resume couldn't tell which of the contracts a target was for.
+pub(crate) fn check_names(contracts: impl IntoIterator<Item = Contract>) -> Result<()> {
+    let mut names = HashSet::new();
+    match contracts.into_iter().find(|each| !names.insert(each.name)) {
+        Some(repeat) => Err(format!("two contracts are named {}", repeat.name).into()),
+        None => Ok(()),
+    }
 }
 
 /// Has two branches, and so stalls at once.

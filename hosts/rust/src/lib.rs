@@ -4,7 +4,7 @@ pub mod contracts;
 pub mod folder;
 mod saving;
 
-use contracts::Contract;
+use contracts::{check_names, Contract};
 use saving::Saving;
 use std::collections::HashMap;
 use std::sync::{Mutex, MutexGuard};
@@ -48,7 +48,9 @@ impl Engagement {
         Ok(Self { scheduler: Scheduler::new(settings)?, targets: HashMap::new(), saving: None })
     }
 
+    /// Refuses a contract that has the name of an earlier one.
     pub fn add(&mut self, contract: Contract, minimum_share: i64, seed: &[u8]) -> Result<TargetId> {
+        check_names(self.targets.values().map(|each| each.contract).chain([contract]))?;
         let id = self.scheduler.add_target(minimum_share)?;
         let target = Target { contract, saved: HashMap::new(), trials_run: 0, finding: None };
         self.targets.insert(id, target);

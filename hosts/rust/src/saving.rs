@@ -1,6 +1,6 @@
 //! Saves an engagement in a folder, and resumes it from there. The scheduler, the inputs and the
 //! findings go in one file, so that they're always from the same moment.
-use crate::contracts::Contract;
+use crate::contracts::{check_names, Contract};
 use crate::folder::Folder;
 use crate::{Engagement, Result, Target};
 use std::collections::HashMap;
@@ -16,7 +16,8 @@ pub(crate) struct Saving {
 
 impl Engagement {
     /// Carries on from the folder's save, or calls `start` if it has none. From then on, it saves
-    /// there whenever `allowance` trials have been granted. `contracts` are matched by name.
+    /// there whenever `allowance` trials have been granted. `contracts` are matched by name, so a
+    /// name that's repeated, there or in the save, is refused.
     pub fn in_folder(
         path: &Path,
         allowance: i64,
@@ -26,6 +27,7 @@ impl Engagement {
         if allowance < 1 {
             return Err("the allowance has to be at least 1, or nothing would ever be run".into());
         }
+        check_names(contracts.iter().copied())?;
 
         let folder = Folder::open(path)?;
         let mut engagement = match folder.load()? {
@@ -80,6 +82,7 @@ impl Engagement {
         for _ in 0..file.number()? {
             targets.insert(TargetId(file.number()?), Target::read(file, contracts)?);
         }
+        check_names(targets.values().map(|each| each.contract))?;
         Ok(Self { scheduler, targets, saving: None })
     }
 }
