@@ -1,14 +1,9 @@
 # Notes
 
 ## Open questions
-- **What if a cut goes below the trials that are already spent or held?** The ticket takes any
-  budget from 0 up, and keeps grants open, but rule 3 outranks it. So such a cut is refused, and the
-  refusal gives the lowest budget that would be accepted. The alternatives are to raise the number
-  silently, or to let rule 3 go, so that an engagement can be over its budget.
-- **Should a cut force a save?** A resume has only its save, so a crash undoes any change of budget
-  since, and the trials run could then pass a cut that was lost. Rule 10 can only hold a harness to
-  a cut that it has saved, and README.md says to save at once. The alternative is for a cut to use
-  up the allowance, which would get it saved at the next request for work, but no sooner.
+- **Should a target that can't run be granted all of a large minimum share?** It is, by rule 5, so
+  rule 9's bound grows with that share. A share of 1,000 on a one-second input is 1,000 failed
+  grants in a row, in each round. The alternative is to give up its share once a grant has failed.
 
 ## Rules that must always hold
 1. No branch is lost: a target's favored inputs together reach every branch reported for it.
@@ -78,6 +73,7 @@
 - With no bonus, a target whose minimum share is 0 gets nothing while the others' shares are run.
 - Grants never expire. One that's settled for more than it gave is refused, and stays open.
 - The allowance shortens a grant, but not a share or a bonus, and has no say in when a round begins.
+- A cut doesn't force a save, so rule 10 only holds a harness to a cut that it has saved.
 - A cut lowers the allowance to the trials that are still available, if it was more. A top-up never
   raises it, even one that undoes a cut.
 - A resume skips an id for each trial of the allowance, even if it's told that fewer were run.

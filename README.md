@@ -206,10 +206,10 @@ Saves are written in the second format, and those in the first are still read.
   grant for every one that runs, and those come out of its target's share.
 - **A target that can't run.** The target is benched too: it gets no more than its minimum share,
   until any grant runs or every active target has failed. Meanwhile a bonus that it leaves unused
-  goes to the others, and so does its share, if one of them has none. With one worker, another
-  target is tried within two rounds' minimum shares and two grants for each target, whatever the
-  budget or the past. But its own share is still granted, so a share of 1,000 on a one-second input
-  is 1,000 failed grants in each round. Pause a target that you know is broken.
+  goes to the others, and so does its share, if one of them has none. With one worker, the grants
+  that fail in a row before a target is tried are at most two rounds' minimum shares and two for
+  each target, whatever the budget or the past. But shares are still granted, so one of 1,000 on a
+  one-second input is 1,000 failed grants in each round. Pause a target that you know is broken.
 - **How many trials.** At most `max_grant` (1,000), and as many as fit in `grant_time` (a second).
 
 With 65,900 branches and 1,100 favored inputs, a report of 1,000 branches took 9 to 16 µs, and a
