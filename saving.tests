@@ -38,6 +38,29 @@ test "a save in the first format is still read" {
   expect resumed.progress().available == 196 and resumed.targets[0].owed == 0
 }
 
+test "a save in the second format is still written and read" {
+  // It has a drought, a benched input and target, and an open grant's origin.
+  var original = sample()
+  original.set_paused(TargetId(1), false)
+  _ = original.report(TargetId(1), [1], 1ms)
+  original.settle(GrantId(3), 2)
+  original.settle(GrantId(2), 0)
+  _ = original.next()
+
+  hex = [
+    "6a6ad2f7e80000000000000002000000860e137a1dab53329930ad17fc849b2f2b5e32992ad8051a40420f18",
+    "6404086204844d151732d1c4fbd201c0f155010184971796272d7ac9e56204843d15d85da39628ba02040101",
+    "040a0402a2068b00bc5b777b36e922fcb3fc0001030684b53123b788cffbd2a203a39611a03aa9830607d85d",
+    "67e26202090219d007823d1523b7010104830607d85d67e26201030319e803823d1523b70000006801020902",
+    "02010301610103010000020084b53123b788cffbd2a103a39611a03aa9830607d85d67e261010119e803823d",
+    "1523b7000000620101600100",
+  ]
+
+  second_format = codec.from_hex(hex.join("")) else panic("it's hex")
+  expect original.save(10) == second_format
+  expect Scheduler.resume(second_format, 0).saved(0).targets == original.saved(0).targets
+}
+
 test "a save in a newer format is refused as that, whatever its body" {
   body = if each(false, true) { bytes.encode(sample().saved(0)) } else { [] }
   expect Scheduler.resume(envelope.wrap(3, body), none) fails :newer_format(3)
