@@ -16,10 +16,10 @@ The demo fuzzes three toy contracts on four threads. Its counts vary from run to
 
 ```text
 target     trials  branches  favored  finding
-registry    17803         2        2  none
-token       21053        80       64  none
-vault       61144        16        1  drain the vault
-100000 trials in 35 rounds
+registry    15400         2        2  none
+token       18360        80       64  none
+vault       66240        16        1  drain the vault
+100000 trials in 22 rounds
 ```
 
 Add `-- FOLDER` to have it save there as it goes, with its inputs and findings. If it's killed, the
@@ -198,8 +198,8 @@ Saves are written in the second format, and those in the first are still read.
   branch's rarity, so one that's reached now and then can still take most of the trials.
 - **Stopping early.** If a target reaches a new branch while a grant is open, and some of the
   grant's trials were run, the rest go back to the share or the bonus that they came from. So report
-  a discovery before you settle. A grant that's cut short with no discovery loses the rest of its
-  turn.
+  a discovery before you settle. A grant that's cut short with no discovery still loses the rest of
+  its turn.
 - **An input that can't run.** A grant that's settled with no trials used costs no budget, but
   counts in full against its input and its target. The input is *benched*: it goes after its
   target's other inputs, until one of them runs or all have failed too. So each input can waste one
@@ -260,7 +260,8 @@ sample harness just stops, and resumes when it's started again.
   that are owed take turns. The last round can still give a target less than its share, or nothing:
   if the budget was too small from the start, if a target joins or is unpaused late, or after a cut
   or a crash.
-- **Early stops.** Trials go back to a share or to the bonus exactly as "Stopping early" says.
+- **Early stops.** Trials go back to a share or to the bonus exactly as "Stopping early" says,
+  except from a grant that was open in a save of the first format.
 - **Stalls.** A target only gets more than its minimum if no active target is less stalled, apart
   from benched ones. Its stall is the trials that were charged to it since it last reached a new
   branch, and those in its open grants. Nothing but a new branch resets it.
