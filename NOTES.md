@@ -1,10 +1,5 @@
 # Notes
 
-## Open questions
-- **Should a target that can't run be granted all of a large minimum share?** It is, by rule 5, so
-  rule 9's bound grows with that share. A share of 1,000 on a one-second input is 1,000 failed
-  grants in a row, in each round. The alternative is to give up its share once a grant has failed.
-
 ## Rules that must always hold
 1. No branch is lost: a target's favored inputs together reach every branch reported for it.
 2. The favored set stays small: each input in it reaches a branch that no other one does.
@@ -68,6 +63,7 @@
 - A time over 2^60 microseconds, such as `Duration::MAX`, is out of range.
 - If nothing can run, everything is handed out in turn, the rounds go on, and `next` never says that
   the engagement has finished.
+- A target that can't run is still granted its whole minimum share. The harness can pause it.
 - One unused grant benches its target, even if its other inputs can run. A new input is never
   benched, even a faster copy of one that was.
 - With no bonus, a target whose minimum share is 0 gets nothing while the others' shares are run.
@@ -81,9 +77,10 @@
 - A target that has had 2^63 - 1 reports, as a forged save could say, is refused any more.
 - Damage is looked for first, then a newer format, then a bad count. So a save whose version has
   been changed is damaged, and so is one that passes its checksum but breaks a rule.
-- The sample harness also saves at each finding and at the end. When it resumes, it settles in full
-  the grants that were open, and doesn't run them again.
-- The sample harness stops if it can't store a save, if its folder's save is damaged, or if another
-  harness is using the folder. It never starts afresh over a save.
+- The sample harness also saves at each target's first finding, and at the end. When it resumes, it
+  settles in full the grants that were open, and doesn't run them again.
+- The sample harness refuses to start if its folder's save is damaged, or if another harness is
+  using the folder. A worker that can't store a save stops, and no work is granted until one is
+  stored.
 - The sample harness takes a contract that has the saved name to be the same one, even if its code
   has changed. It refuses a repeat among the contracts offered even if the folder has no save yet.

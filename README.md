@@ -215,7 +215,7 @@ Saves are written in the second format, and those in the first are still read.
 With 65,900 branches and 1,100 favored inputs, a report of 1,000 branches took 9 to 16 µs, and a
 grant 13 µs. Both grow in step with the favored inputs: with 40,000, a grant took 1 ms. At the
 first size, a save of 3.3 MB took 35 ms, and resuming it 130 ms.
-[NOTES.md](NOTES.md) has the finer rules, and the open questions.
+[NOTES.md](NOTES.md) has the finer rules.
 
 ## If a call is aborted
 
