@@ -1,8 +1,9 @@
 // Runs engagements in which some work can't run, so that each of its grants is settled with 0.
-import ../budget { Grant }
+import ../budget { Grant, GrantId }
+import ../cover { InputId }
 import ../fuzzsched { Scheduler, Settings }
 import ../target { TargetId }
-import ./helpers { a, b, seeded }
+import ./helpers { a, b, grant, seeded, with_rare_input }
 
 // What one worker did. `run` has the trials that were run, by target and input.
 data Tally { run: Map<(Int, Int), Int> = Map(), in_a_row: Int = 0 }
@@ -10,22 +11,22 @@ data Tally { run: Map<(Int, Int), Int> = Map(), in_a_row: Int = 0 }
 fn Tally.trials(self, target: TargetId, input: Int) -> Int { @run.get((Int(target), input)) else 0 }
 
 // Settles one grant, and reports each trial that's run as reaching some branches, if any are given.
-fn Tally.work(edit self, edit scheduler: Scheduler, grant: Grant, is_dead: Bool, reached: [u64]) {
-  used = if is_dead { 0 } else { grant.trials }
+fn Tally.work(edit self, edit scheduler: Scheduler, given: Grant, is_dead: Bool, reached: [u64]) {
+  used = if is_dead { 0 } else { given.trials }
   if not reached.is_empty() {
-    for _ in 0..used { _ = scheduler.report(grant.target, reached, 100us) }
+    for _ in 0..used { _ = scheduler.report(given.target, reached, 100us) }
   }
 
-  scheduler.settle(grant.id, used)
-  @run.get_or_insert((Int(grant.target), Int(grant.input)), 0) += used
+  scheduler.settle(given.id, used)
+  @run.get_or_insert((Int(given.target), Int(given.input)), 0) += used
   @in_a_row = if is_dead { @in_a_row + 1 } else { 0 }
 }
 
 // Runs the engagement to its end, with no more than `limit` dead grants in a row.
 fn Scheduler.finish(edit self, limit: Int, reached: [u64], is_dead: fn(Grant) -> Bool) -> Tally {
   var tally = Tally {}
-  while @next() is :work(grant) {
-    tally.work(edit self, grant, is_dead(grant), reached)
+  while @next() is :work(given) {
+    tally.work(edit self, given, is_dead(given), reached)
     expect tally.in_a_row <= limit
   }
 
@@ -40,12 +41,12 @@ test "an input that can't run doesn't shut out a seed that has had many trials" 
   }
 
   var before = Tally {}
-  while before.trials(a, 1) < 100_000 and scheduler.next() is :work(grant) {
-    before.work(edit scheduler, grant, is_dead: false, reached: [1, 2])
+  while before.trials(a, 1) < 100_000 and scheduler.next() is :work(given) {
+    before.work(edit scheduler, given, is_dead: false, reached: [1, 2])
   }
 
   :kept(dead) = scheduler.report(a, [1, 3], 100us) else panic("it reached a new branch")
-  after = scheduler.finish(10, [1, 2], grant => grant.target == a and grant.input == dead.input)
+  after = scheduler.finish(10, [1, 2], given => given.target == a and given.input == dead.input)
   expect after.trials(a, 1) >= 100_000
 }
 
@@ -54,10 +55,10 @@ test "an input whose first grants come back unused goes on to get its part" {
   _ = scheduler.add_target(1000)
   for branch in [u64(1), 2] { _ = scheduler.report(a, [branch], 100us) }
   var tally = Tally {}, failures = 0
-  while scheduler.next() is :work(grant) {
-    is_dead = Int(grant.input) == 2 and failures < 3
+  while scheduler.next() is :work(given) {
+    is_dead = Int(given.input) == 2 and failures < 3
     failures += Int(is_dead)
-    tally.work(edit scheduler, grant, is_dead, reached: [])
+    tally.work(edit scheduler, given, is_dead, reached: [])
   }
 
   expect failures == 3 and tally.trials(a, 1) >= 40_000 and tally.trials(a, 2) >= 40_000
@@ -66,12 +67,12 @@ test "an input whose first grants come back unused goes on to get its part" {
 test "a target that can't run doesn't hold up the last trials" {
   var scheduler = seeded(Settings { budget: 100_500, bonus_per_round: 100 }, [1000])
   _ = scheduler.report(scheduler.add_target(10), [1], 1s)
-  expect scheduler.finish(200, [], grant => grant.target == b).trials(a, 1) == 100_500
+  expect scheduler.finish(200, [], given => given.target == b).trials(a, 1) == 100_500
 }
 
 test "with no bonus, a target that can't run doesn't shut out one that has no minimum share" {
   var scheduler = seeded(Settings { budget: 1000, bonus_per_round: 0 }, [0, 50])
-  expect scheduler.finish(200, [], grant => grant.target == b).trials(a, 1) == 1000
+  expect scheduler.finish(200, [], given => given.target == b).trials(a, 1) == 1000
 }
 
 type Few = Int where 0 <= it <= 2
@@ -90,7 +91,7 @@ fn Scheduler.add_veteran(edit self, minimum_share: Size, reports: Int) -> Target
 // Runs some grants in full, and leaves 100 trials to go.
 fn Scheduler.warm_up(edit self, grants: Int) {
   for _ in 0..grants {
-    if @next() is :work(grant) { @settle(grant.id, grant.trials) }
+    if @next() is :work(given) { @settle(given.id, given.trials) }
   }
 
   @set_budget(@progress().spent + 100)
@@ -106,9 +107,9 @@ fn Scheduler.longest_wait(edit self, take failures: Map<(Int, Int), Int>, restar
       _ = @save(100)
     }
 
-    :work(grant) = @next() else break
-    edit left = failures.get_or_insert((Int(grant.target), Int(grant.input)), 0)
-    tally.work(edit self, grant, is_dead: left > 0, reached: [])
+    :work(given) = @next() else break
+    edit left = failures.get_or_insert((Int(given.target), Int(given.input)), 0)
+    tally.work(edit self, given, is_dead: left > 0, reached: [])
     left -= 1
     longest = max(longest, tally.in_a_row)
   }
@@ -177,7 +178,7 @@ test "a target that can't run doesn't use up the bonus that another would have h
   scheduler.warm_up(1000)
   dead = scheduler.add_target(each(0, 5))
   _ = scheduler.report(dead, [1], 100us)
-  expect scheduler.finish(2, [], grant => grant.target == dead).trials(b, 1) >= 50
+  expect scheduler.finish(2, [], given => given.target == dead).trials(b, 1) >= 50
 }
 
 test "if nothing can run, the rounds go on, and everything is tried again" {
@@ -187,10 +188,36 @@ test "if nothing can run, the rounds go on, and everything is tried again" {
     var tally = Tally {}
     round = scheduler.progress().round
     for _ in 0..20 {
-      :work(grant) = scheduler.next() else panic("there should be work")
-      tally.work(edit scheduler, grant, is_dead: true, reached: [])
+      :work(given) = scheduler.next() else panic("there should be work")
+      tally.work(edit scheduler, given, is_dead: true, reached: [])
     }
 
     expect tally.run.size == 3 and scheduler.progress().round > round
   }
+}
+
+test "a faster copy of a benched input isn't benched" {
+  var scheduler = with_rare_input()
+  expect scheduler.next() == :work(grant(1, a, 50, input: 1001))
+  scheduler.settle(GrantId(1), 0)
+
+  has_faster_copy = each(false, true)
+  if has_faster_copy {
+    expect scheduler.report(a, [2], 99us) is :kept(kept) and kept.input == InputId(1002)
+  }
+
+  expect scheduler.next() == :work(grant(2, a, 50, input: if has_faster_copy { 1002 } else { 1 }))
+}
+
+test "a target that can't run is still granted the whole of a large minimum share" {
+  var scheduler = seeded(Settings { budget: 2000, bonus_per_round: 0, max_grant: 100 }, [100])
+  _ = scheduler.report(scheduler.add_target(1000), [1], 1s)
+  expect scheduler.next() == :work(grant(1, a, 100))
+  scheduler.settle(GrantId(1), 100)
+  for id in 2..=1001 {
+    expect scheduler.next() == :work(grant(id, b, 1))
+    scheduler.settle(GrantId(id), 0)
+  }
+
+  expect scheduler.next() == :work(grant(1002, a, 100)) and scheduler.progress().round == 2
 }

@@ -1,6 +1,7 @@
 // Runs engagements whose workers stop at a discovery, and hand back the rest of the grant.
+import ../budget { GrantId }
 import ../fuzzsched { Scheduler, Settings }
-import ./helpers { b, seeded }
+import ./helpers { a, b, grant, seeded, without_bonus }
 
 // How a harness runs its grants, oldest first.
 data Harness {
@@ -25,15 +26,15 @@ fn Harness.trials_of_b(self, start: Scheduler, period: Int) -> Int {
     open = scheduler.open_grants()
     if open.is_empty() { break }
 
-    for grant in open.first_items(@batch) {
-      var used = grant.trials
-      if grant.target == b {
+    for given in open.first_items(@batch) {
+      var used = given.trials
+      if given.target == b {
         if @stops_early { used = min(used, period - run % period) }
         if (run + used) / period > run / period { _ = scheduler.report(b, [u64(2 + run)], 100us) }
         run += used
       }
 
-      scheduler.settle(grant.id, used)
+      scheduler.settle(given.id, used)
     }
   }
 
@@ -77,4 +78,38 @@ test "restarts don't change what a target runs when its workers stop early" {
   steady = Harness { workers: 8, batch: each(1, 8) }
   expect Harness { ..steady, restarts: true }.trials_of_b(start, period: 3)
     == steady.trials_of_b(start, period: 3)
+}
+
+test "the rest of a share is only owed again if the discovery is reported before settling" {
+  var scheduler = without_bonus([50, 50])
+  expect scheduler.next() == :work(grant(1, a, 50))
+  is_in_time = each(true, false)
+  if is_in_time { _ = scheduler.report(a, [1, 2], 100us) }
+  scheduler.settle(GrantId(1), 10)
+  if not is_in_time { _ = scheduler.report(a, [1, 2], 100us) }
+
+  turns = if is_in_time { [(b, 50), (a, 40), (a, 50)] } else { [(b, 50), (a, 50), (b, 50)] }
+  for (target, trials) in turns {
+    :work(given) = scheduler.next() else panic("there should be work")
+    expect given.target == target and given.trials == trials
+    scheduler.settle(given.id, given.trials)
+  }
+}
+
+test "a paused target loses what it handed back, once the round ends" {
+  var scheduler = without_bonus([50, 50])
+  expect scheduler.next() == :work(grant(1, a, 50))
+  _ = scheduler.report(a, [1, 2], 100us)
+  scheduler.settle(GrantId(1), 10)
+  scheduler.set_paused(a, true)
+  for id in 2..=3 {
+    expect scheduler.next() == :work(grant(id, b, 50))
+    scheduler.settle(GrantId(id), 50)
+  }
+
+  expect scheduler.progress().round == 2
+  scheduler.set_paused(a, false)
+  expect scheduler.next() == :work(grant(4, a, 50, input: 2)) and scheduler.progress().round == 2
+  scheduler.settle(GrantId(4), 50)
+  expect scheduler.next() is :work(_) and scheduler.progress().round == 3
 }

@@ -1,19 +1,20 @@
 // Shares one target's trials among its inputs, with the workers reporting what each trial reached.
+import ../budget { GrantId }
 import ../fuzzsched { Scheduler, Settings }
-import ./helpers { a }
+import ./helpers { a, grant, with_rare_input }
 
 // Runs the engagement to its end, and returns the trials that each input ran, by its id. `reached`
 // is given that id, and the trials that have been run on all inputs.
 fn Scheduler.run_reporting(edit self, reached: fn(Int, Int) -> List<u64>) -> Map<Int, Int> {
   var run = Map<Int, Int>(), total = 0
-  while @next() is :work(grant) {
-    for _ in 0..grant.trials {
+  while @next() is :work(given) {
+    for _ in 0..given.trials {
       total += 1
-      expect @report(a, reached(Int(grant.input), total), 100us) == :redundant
+      expect @report(a, reached(Int(given.input), total), 100us) == :redundant
     }
 
-    run.get_or_insert(Int(grant.input), 0) += grant.trials
-    @settle(grant.id, grant.trials)
+    run.get_or_insert(Int(given.input), 0) += given.trials
+    @settle(given.id, given.trials)
   }
 
   run
@@ -73,11 +74,24 @@ test "reports from outside an input's grants don't make its branch less rare" {
   var scheduler = with_reports(Settings { budget: 110_000, bonus_per_round: 2000 }, 1000, reports)
   between_grants = each(0, 50)
   var rarer = 0
-  while scheduler.next() is :work(grant) {
-    if Int(grant.input) == 11 { rarer += grant.trials }
-    scheduler.settle(grant.id, grant.trials)
+  while scheduler.next() is :work(given) {
+    if Int(given.input) == 11 { rarer += given.trials }
+    scheduler.settle(given.id, given.trials)
     for _ in 0..between_grants { _ = scheduler.report(a, [], 100us) }
   }
 
   expect rarer == 100_000
+}
+
+test "one hit restores the rarity of a branch that kept being missed" {
+  var scheduler = with_rare_input()
+  for id in 1..=2 {
+    expect scheduler.next() == :work(grant(id, a, 50, input: 1001))
+    for _ in 0..50 { _ = scheduler.report(a, [], 100us) }
+    scheduler.settle(GrantId(id), 50)
+  }
+
+  is_hit = each(false, true)
+  if is_hit { expect scheduler.report(a, [2], 100us) == :redundant }
+  expect scheduler.next() == :work(grant(3, a, 50, input: if is_hit { 1001 } else { 1 }))
 }
