@@ -3,7 +3,7 @@
 // A panic would cost the harness its scheduler, in the middle of an engagement.
 must only panic explicitly
 
-part saving
+part saving, settling
 
 import bytes { Bytes }
 import ./budget { Budget, BudgetError, Grant, GrantId, SavedBudget, SettleError }
@@ -11,8 +11,8 @@ import ./corpus { Corpus, Verdict }
 import ./cover { Branch, InputId, RunTime }
 import ./envelope
 import ./target {
-  SavedTarget, Target, TargetId, can_pay_minimums, clear_bench, next_in_line, renew_shares,
-  total_minimum, total_owed,
+  SavedTarget, Target, TargetId, can_pay_minimums, next_in_line, renew_shares, total_minimum,
+  total_owed,
 }
 import ./usage { Count, Trials, capped }
 
@@ -579,145 +579,6 @@ export fn Scheduler.next(edit self) -> Next {
   :work(given)
 }
 
-// Closes a grant, of which `used` trials were run, and returns the rest to the budget. Every
-// grant has to be settled, even if its worker has died. If none were run, its input and its target
-// are charged as if all had been, and wait for the others to have a turn. If you stop at a
-// discovery, report it first, and the rest then goes back to the share or the bonus that it came
-// from.
-export fn Scheduler.settle(edit self, grant: GrantId, used: Trials) fails SettleError {
-  claim never panics
-  claim terminates
-
-  // **Refunds.** Exactly the unused trials come back, and the grant can't be settled again.
-  claim match (old @budget).open.get(grant) {
-    some(given) if used <= given.trials => succeeds
-      and not @budget.open.has(grant)
-      and @budget.available == old @budget.available + given.trials - used
-      and @budget.spent == old @budget.spent + used
-    else => fails and identical(self, old self)
-  }
-
-  // **Allowance.** They don't come back to that.
-  claim @budget.allowance == old @budget.allowance
-
-  claim if succeeds and (old @budget).open.get(grant) is some(given) {
-    origin = (old @origins).get(grant)
-    seen = (old @targets)[Int(given.target)].corpus.branches_hit()
-
-    // **Early stops.** If its target has made a discovery, a grant that ran only costs its share or
-    // the bonus what it ran.
-    has_stopped_early = used > 0 and seen > (origin?.branches_seen else seen)
-    to_share = has_stopped_early and origin?.source == :share
-
-    // **Work that can't run.** It costs no bonus while another target is ready for that, and its
-    // share is passed on if one that's ready has none.
-    is_passed_on = used == 0 and any at, other in old @targets {
-      at != Int(given.target)
-        and other.is_active()
-        and not other.is_benched
-        and (origin?.source == :bonus or (origin?.source == :share and other.minimum_share == 0))
-    }
-
-    // No other trials go back to a share or to the bonus.
-    to_bonus = is_passed_on or (has_stopped_early and origin?.source == :bonus)
-    rest = given.trials - used
-    @bonus_left == capped(old @bonus_left + if to_bonus { rest } else { 0 })
-      and every at, was in old @targets {
-        @targets[at].owed
-          == capped(was.owed + if to_share and at == Int(given.target) { rest } else { 0 })
-      }
-  }
-
-  claim every id: GrantId { id == grant or @origins.get(id) == (old @origins).get(id) }
-
-  // **Rarity.** Its input's drought grows by the trials that were run, but by no more than its
-  // target's reports while it was open.
-  claim if succeeds and (old @budget).open.get(grant) is some(given) {
-    every at, was in old @targets {
-      if at == Int(given.target)
-          and (old @origins).get(grant) is some(origin)
-          and min(used, was.corpus.reports - origin.reports) > 0 {
-        reported = min(used, was.corpus.reports - origin.reports)
-        @targets[at].corpus.has_lengthened(was.corpus, given.input, origin.rarest_hits, reported)
-      } else {
-        @targets[at].corpus.has_droughts_of(was.corpus)
-      }
-    }
-  }
-
-  // **Stalls.** The trials that were run, or the whole grant if none were, count against its target
-  // and its input, and no other.
-  claim if succeeds and (old @budget).open.get(grant) is some(given) {
-    counted = if used > 0 { used } else { given.trials }
-    every at, was in old @targets {
-      (held, charge) = if at == Int(given.target) { (-given.trials, counted) } else { (0, 0) }
-      @targets[at].corpus.has_added(was.corpus, given.input, held, charge)
-        and @targets[at].since_discovery.charged == capped(was.since_discovery.charged + charge)
-    }
-  }
-
-  // **Work that can't run.** An input that didn't run waits for the others of its target.
-  claim if succeeds and (old @budget).open.get(grant) is some(given) {
-    every at, was in old @targets {
-      if at == Int(given.target) {
-        @targets[at].corpus.has_ended_turn(was.corpus, given.input, has_run: used > 0)
-      } else {
-        identical(@targets[at].corpus.benched, was.corpus.benched)
-      }
-    }
-  }
-
-  // A target waits in the same way, until any grant is run, or no other active one is left to try.
-  claim if succeeds and (old @budget).open.get(grant) is some(given) {
-    is_another_due = any at, other in old @targets {
-      at != Int(given.target) and other.is_active() and not other.is_benched
-    }
-
-    every at, was in old @targets {
-      @targets[at].is_benched
-        == (used == 0 and is_another_due and (at == Int(given.target) or was.is_benched))
-    }
-  }
-
-  // No grant is free, or work that can't run would never grow any costlier.
-  claim if succeeds and (old @budget).open.get(grant) is some(given) {
-    was = (old @targets)[Int(given.target)]
-    now = @targets[Int(given.target)]
-    now.since_discovery.has_grown(was.since_discovery)
-      and if was.corpus.usage(given.input) is some(earlier) {
-        now.corpus.usage(given.input) is some(later) and later.has_grown(earlier)
-      }
-  }
-
-  closed = @budget.settle(grant, used)
-  charge = if used == 0 { closed.trials } else { used }
-  edit served = @targets[Int(closed.target)]
-  served.corpus.settle(closed.input, closed.trials, charge)
-  served.corpus.end_turn(closed.input, has_run: used > 0)
-  served.since_discovery.settle(closed.trials, charge)
-  served.is_benched = used == 0
-
-  if @origins.swap_remove(grant) is some(origin) {
-    reported = min(used, served.corpus.reports - origin.reports)
-    if reported > 0 {
-      served.corpus.count_reported(closed.input, origin.rarest_hits, reported)
-    }
-
-    // Later rounds may have begun by now, so a share or the bonus can grow past its usual size.
-    rest = closed.trials - used
-    has_stopped_early = used > 0 and served.corpus.branch_count() > origin.branches_seen
-    if has_stopped_early and origin.source is :share {
-      served.owed = served.owed.saturating_add(rest)
-    } else if has_stopped_early and origin.source is :bonus {
-      @bonus_left = @bonus_left.saturating_add(rest)
-    } else if used == 0 and @targets.any(each => origin.source.can_pass_to(each)) {
-      @bonus_left = @bonus_left.saturating_add(rest)
-    }
-  }
-
-  if used > 0 or not @targets.any(each => each.is_ready()) { clear_bench(edit @targets) }
-}
-
 // Lists a target's favored inputs, slowest first. Between them, they reach every branch that has
 // been reported for it.
 export fn Scheduler.favored(self, target: TargetId) -> List<Favored> fails Refusal {
@@ -795,16 +656,6 @@ fn Scheduler.can_begin_round(self) -> Bool {
   @bonus_left == 0
     and not @targets.any(each => each.is_owed())
     and can_pay_minimums(@targets, @budget.available)
-}
-
-// Says whether a grant that came back unused should join the bonus, for this target's sake. One
-// that has a minimum share doesn't need another's, since the next round gives it a turn.
-fn Source.can_pass_to(self, target: Target) -> Bool {
-  match self {
-    :share => target.is_ready() and target.minimum_share == 0
-    :bonus => target.is_ready()
-    :leftover => false
-  }
 }
 
 fn Settings.grant_size(self, run_time: RunTime) -> GrantSize {

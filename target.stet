@@ -1,6 +1,6 @@
 // One contract, or one entry point, that's being fuzzed, and the rule for whose turn it is.
 import ./corpus { Corpus, SavedCorpus }
-import ./cover { Branch }
+import ./cover { Branch, InputId }
 import ./usage { Trials, Usage, capped }
 
 // Targets are numbered from 0, in the order that they were added.
@@ -83,6 +83,17 @@ pub fn Target.is_owed(self) -> Bool { @is_active() and @owed > 0 }
 
 pub fn Target.is_ready(self) -> Bool { @is_active() and not @is_benched }
 
+// Closes the books on a grant for one of its inputs. One that came back wholly unused is charged in
+// full, or work that can't run would never grow any costlier.
+pub fn Target.charge(edit self, input: InputId, granted: Trials, used: Trials) {
+  proved require granted <= @since_discovery.held
+  proved require if @corpus.usage(input) is some(usage) { granted <= usage.held }
+
+  charge = if used == 0 { granted } else { used }
+  @corpus.settle(input, granted, charge)
+  @since_discovery.settle(granted, charge)
+}
+
 pub spec fn Target.due(self, is_new_round: Bool) -> Int {
   if is_new_round { @minimum_share } else { @owed }
 }
@@ -124,11 +135,22 @@ pub fn renew_shares(edit targets: List<Target>) {
   for edit target in targets { target.owed = target.minimum_share }
 }
 
-pub fn clear_bench(edit targets: List<Target>) {
-  claim targets.size == (old targets).size
-  claim every at, was in old targets { identical(targets[at], Target { ..was, is_benched: false }) }
+// A grant that ran clears the bench. One that didn't benches its target, unless every other active
+// target is there already, and then they all get another turn.
+pub fn end_turn(edit targets: List<Target>, served: Size, has_run: Bool) {
+  spec is_another_due = any at, other in old targets { at != served and other.is_ready() }
 
-  for edit target in targets { target.is_benched = false }
+  proved require served < targets.size
+  claim targets.size == (old targets).size
+  claim every at, was in old targets {
+    is_benched = not has_run and is_another_due and (at == served or was.is_benched)
+    identical(targets[at], Target { ..was, is_benched })
+  }
+
+  if not has_run { targets[served].is_benched = true }
+  if has_run or not targets.any(target => target.is_ready()) {
+    for edit target in targets { target.is_benched = false }
+  }
 }
 
 // Returns the position of the active target that's served next. Those that are owed trials come

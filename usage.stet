@@ -21,10 +21,6 @@ pub data Usage { charged: Trials = 0, held: Trials = 0 }
 
 pub spec fn capped(trials: Int) -> Int { min(trials, Int.max_value()) }
 
-pub spec fn Usage.has_grown(self, earlier: Usage) -> Bool {
-  @charged > earlier.charged or @charged == Int.max_value()
-}
-
 pub fn Usage.total(self) -> Trials { @charged.saturating_add(@held) }
 
 pub fn Usage.hold(edit self, trials: Trials) {
