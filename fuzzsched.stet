@@ -3,7 +3,7 @@
 // A panic would cost the harness its scheduler, in the middle of an engagement.
 must only panic explicitly
 
-part saving, settling
+part granting, saving, settling
 
 import bytes { Bytes }
 import ./budget { Budget, BudgetError, Grant, GrantId, SavedBudget, SettleError }
@@ -373,212 +373,6 @@ export fn Scheduler.report(
   verdict
 }
 
-// Gives a free worker an input and a number of trials, which are held until the grant is settled.
-export fn Scheduler.next(edit self) -> Next {
-  claim never panics except [usage.too_many]
-  claim before usage.too_many(count) { count == old @round or count == old @budget.grants_given }
-  claim before usage.too_many(_) { old @budget.allowance is none }
-  claim terminates
-
-  spec was = old @targets
-  spec has_trials = old @budget.available > 0
-  spec is_allowed = old @budget.allowance != 0
-
-  // A worker is only turned away when there's nothing that it may be given, and then nothing
-  // changes.
-  claim match result {
-    :work(_) => has_trials and was.any(each => each.is_active()) and is_allowed
-    :save_first => has_trials and was.any(each => each.is_active()) and not is_allowed
-    :no_active_target => has_trials and not was.any(each => each.is_active())
-    :wait => not has_trials and not @budget.open.is_empty()
-    :finished => @budget.spent == @settings.budget
-  }
-
-  claim result is :work(_) or identical(self, old self)
-
-  // **Budget.** A grant's trials come out of those that are available, and are on the books.
-  claim if result is :work(grant) {
-    1 <= grant.trials <= @settings.max_grant
-      and @budget.available == old @budget.available - grant.trials
-      and @budget.spent == old @budget.spent
-      and not (old @budget).open.has(grant.id)
-      and @budget.open.get(grant.id) == grant
-  }
-
-  // Its id is higher than any before it.
-  claim if result is :work(grant) {
-    Int(grant.id) == @budget.grants_given and @budget.grants_given == old @budget.grants_given + 1
-  }
-
-  // **Allowance.** They come out of that too, if there is one.
-  claim if result is :work(grant) {
-    match old @budget.allowance {
-      some(left) => grant.trials <= left and @budget.allowance == left - grant.trials
-      none => @budget.allowance is none
-    }
-  }
-
-  // **Rarity.** It's for an active target's first choice among its favored inputs.
-  claim if result is :work(grant) {
-    served = was[Int(grant.target)]
-    served.is_active() and any member in served.corpus.cover.members {
-      member.input.id == grant.input and served.corpus.is_first_choice(member.input)
-    }
-  }
-
-  // **Work that can't run.** However cheap a benched input is, it never goes before one that isn't.
-  claim if result is :work(grant) {
-    served = was[Int(grant.target)].corpus
-    not served.benched.has(grant.input)
-      or every member in served.cover.members { served.benched.has(member.input.id) }
-  }
-
-  // However little it has stalled, a benched target only gets its share while one isn't benched.
-  claim if result is :work(grant) and was[Int(grant.target)].is_benched {
-    grant.trials <= was[Int(grant.target)].due(@round != old @round)
-      or every other in was { other.is_benched or not other.is_active() }
-  }
-
-  // **Minimum share.** A round only ends when no active target is owed anything. Each is then owed
-  // its whole share again, and only a grant to that target pays it off.
-  claim if @round != old @round {
-    @round == old @round + 1 and every each in was { not each.is_active() or each.owed == 0 }
-  }
-
-  claim if result is :work(grant) {
-    every at, each in was {
-      due = each.due(@round != old @round)
-      @targets[at].owed == max(due - if at == Int(grant.target) { grant.trials } else { 0 }, 0)
-    }
-  }
-
-  // The next round begins as soon as this one is done, if the budget can pay for it.
-  claim if result is :work(_) {
-    (@round != old @round)
-      == (old @bonus_left == 0
-        and total_minimum(was) <= old @budget.available
-        and every each in was { not each.is_active() or each.owed == 0 })
-  }
-
-  // The bonus can't drag a round out.
-  claim if result is :work(grant) and @round == old @round and was[Int(grant.target)].owed == 0 {
-    old @bonus_left == 0 or @bonus_left == old @bonus_left - grant.trials
-  }
-
-  claim @bonus_left
-    <= if @round != old @round { @settings.bonus_per_round } else { old @bonus_left }
-
-  // A round starts with its whole bonus, and only the trials beyond a minimum come out of it.
-  claim if result is :work(grant) {
-    bonus = if @round != old @round { @settings.bonus_per_round } else { old @bonus_left }
-    is_bonus = was[Int(grant.target)].due(@round != old @round) == 0
-    @bonus_left == if is_bonus and bonus > 0 { bonus - grant.trials } else { bonus }
-  }
-
-  // A grant is as large as the settings, the budget, the allowance and what's left of its share or
-  // bonus allow.
-  claim if result is :work(grant) {
-    served = was[Int(grant.target)]
-    due = served.due(@round != old @round)
-    bonus = if @round != old @round { @settings.bonus_per_round } else { old @bonus_left }
-    left = if due > 0 { due } else if bonus > 0 { bonus } else { old @budget.available }
-    most = min(old @budget.available, (old @budget.allowance) else Int.max_value())
-    any member in served.corpus.cover.members {
-      fit = max(@settings.grant_time.micros() / max(member.input.run_time.micros(), 1), 1)
-      member.input.id == grant.input
-        and grant.trials == min(min(fit, @settings.max_grant), min(left, most))
-    }
-  }
-
-  // Targets that are owed take turns, and then the least stalled goes. A tie goes to the older.
-  claim if result is :work(grant) {
-    first = (was[Int(grant.target)].place(@round != old @round), Int(grant.target))
-    every at, other in was {
-      if other.is_active() { first <= (other.place(@round != old @round), at) }
-    }
-  }
-
-  // Trials that a target is owed are never given away, and a new round can always pay what it owes.
-  claim if @round != old @round or total_owed(was) <= old @budget.available {
-    total_owed(@targets) <= @budget.available
-  }
-
-  // **Stalls.** A target only gets more than its minimum if no active one is owed, or less stalled,
-  // apart from any that it goes before because they're benched.
-  claim if result is :work(grant) {
-    served = was[Int(grant.target)]
-    grant.trials <= served.due(@round != old @round) or every other in was {
-      not other.is_active()
-        or (other.due(@round != old @round) == 0
-          and (served.is_benched, served.stalled_for()) <= (other.is_benched, other.stalled_for()))
-    }
-  }
-
-  // Its origin is noted truly, and the other grants keep theirs.
-  claim if result is :work(grant) {
-    served = was[Int(grant.target)]
-    due = served.due(@round != old @round)
-    bonus = if @round != old @round { @settings.bonus_per_round } else { old @bonus_left }
-    @origins.get(grant.id) is some(origin)
-      and (origin.source is :share) == (due > 0)
-      and (origin.source is :bonus) == (due == 0 and bonus > 0)
-      and origin.branches_seen == served.corpus.branches_hit()
-      and origin.reports == served.corpus.reports
-      and (any member in served.corpus.cover.members {
-        member.input.id == grant.input
-          and served.corpus.are_rarest_hits(member.input, origin.rarest_hits)
-      })
-      and every id: GrantId { id == grant.id or @origins.get(id) == (old @origins).get(id) }
-  }
-
-  // The trials count against that input, and no other.
-  claim if result is :work(grant) {
-    every at, each in was {
-      held = if at == Int(grant.target) { grant.trials } else { 0 }
-      @targets[at].corpus.has_added(each.corpus, grant.input, held, charge: 0)
-        and @targets[at].corpus.has_droughts_of(each.corpus)
-    }
-  }
-
-  if @budget.available == 0 {
-    return if @budget.open.is_empty() { :finished } else { :wait }
-  }
-
-  if not @targets.any(each => each.is_active()) { return :no_active_target }
-  if @budget.grantable() == 0 { return :save_first }
-  if @can_begin_round() {
-    @round = usage.one_more(@round)
-    @bonus_left = @settings.bonus_per_round
-    renew_shares(edit @targets)
-  }
-
-  at = next_in_line(@targets)
-  edit chosen = @targets[at]
-  (input, run_time, rarest_hits) = chosen.corpus.choose()
-  var trials = min(@settings.grant_size(run_time), @budget.grantable())
-  var source = Source.leftover
-  if chosen.owed > 0 {
-    (source, trials) = (:share, min(trials, chosen.owed))
-    chosen.owed -= trials
-  } else if @bonus_left > 0 {
-    (source, trials) = (:bonus, min(trials, @bonus_left))
-    @bonus_left -= trials
-  }
-
-  proof budget.held_is_in_budget(@budget, TargetId(at), input)
-  chosen.corpus.hold(input, trials)
-  chosen.since_discovery.hold(trials)
-  given = @budget.grant(TargetId(at), input, trials)
-  @origins[given.id] = Origin {
-    source,
-    branches_seen: chosen.corpus.branch_count(),
-    reports: chosen.corpus.reports,
-    rarest_hits,
-  }
-
-  :work(given)
-}
-
 // Lists a target's favored inputs, slowest first. Between them, they reach every branch that has
 // been reported for it.
 export fn Scheduler.favored(self, target: TargetId) -> List<Favored> fails Refusal {
@@ -648,18 +442,6 @@ export fn Scheduler.open_grants(self) -> List<Grant> {
   claim is_permutation(result, @budget.open.values())
 
   @budget.open.values().sorted_by(grant => Int(grant.id))
-}
-
-// A round that can't pay every minimum share never begins. The last one runs on instead, and what's
-// left of the budget goes the same way as its bonus.
-fn Scheduler.can_begin_round(self) -> Bool {
-  @bonus_left == 0
-    and not @targets.any(each => each.is_owed())
-    and can_pay_minimums(@targets, @budget.available)
-}
-
-fn Settings.grant_size(self, run_time: RunTime) -> GrantSize {
-  (@grant_time.micros() / cover.micros_per_trial(run_time)).clamp(1, @max_grant)
 }
 
 fn Scheduler.position(self, target: TargetId) -> Size fails Refusal {
