@@ -1,0 +1,98 @@
+// Chooses the favored input that deserves the next trials.
+part of corpus
+
+// Whether no branch of an input has been reached by fewer than `hits` reports, and one has by that
+// many.
+pub spec fn Corpus.are_rarest_hits(self, input: Input, hits: Int) -> Bool {
+  (any branch in input.branches { @hits(branch) == hits })
+    and every branch in input.branches { hits <= @hits(branch) }
+}
+
+// While an input's trials miss its rarest branch, every fourth of them counts as a hit.
+pub spec fn Corpus.hits_for_misses(self, input: Input) -> Int {
+  drought = @drought(input.id) else return 0
+  if @are_rarest_hits(input, drought.hits) { drought.trials / 4 } else { 0 }
+}
+
+// Whether an input is benched, then what it would cost if it were judged by one of its branches,
+// and then its age.
+pub spec fn Corpus.rank(self, input: Input, branch: Branch) -> (Bool, Int, Int) {
+  hits = max(@hits(branch), @hits_for_misses(input))
+  (@benched.has(input.id), cost.exact(@trials_on(input.id), input.run_time, hits), Int(input.id))
+}
+
+// Judged by its rarest branch, an input ranks ahead of every favored one, by any of theirs.
+pub spec fn Corpus.is_first_choice(self, input: Input) -> Bool {
+  any rarest in input.branches {
+    every other in @cover.members {
+      every branch in other.input.branches { @rank(input, rarest) <= @rank(other.input, branch) }
+    }
+  }
+}
+
+// Whatever the formula, a rare branch is never passed over for commoner ones, if its input is no
+// slower, has had no more trials, and is neither benched nor in a drought that outweighs its hits.
+pub proof fn rare_is_not_passed_over(corpus: Corpus, chosen: Input, other: Input, rare: Branch) {
+  require corpus.is_first_choice(chosen)
+  require cover.holds(corpus.cover.members, other), other.branches.has(rare)
+  require other.run_time <= chosen.run_time
+  require corpus.trials_on(other.id) <= corpus.trials_on(chosen.id)
+  require corpus.hits_for_misses(other) <= corpus.hits(rare), not corpus.benched.has(other.id)
+  claim any branch in chosen.branches { corpus.hits(branch) <= corpus.hits(rare) }
+
+  prove every branch in chosen.branches {
+    corpus.hits(branch) <= corpus.hits(rare)
+      or corpus.rank(other, rare) < corpus.rank(chosen, branch)
+  }
+}
+
+// Returns the favored input with the lowest cost, its run time, and how many reports have reached
+// its rarest branch. Benched inputs come last, and a tie goes to the older.
+pub fn Corpus.choose(edit self) -> (InputId, RunTime, Count) {
+  require not @cover.members.is_empty()
+  claim any member in @cover.members {
+    (member.input.id, member.input.run_time) == (result.0, result.1)
+      and (old self).is_first_choice(member.input)
+      and (old self).are_rarest_hits(member.input, result.2)
+  }
+
+  claim @cover.favors(result.0) and @has_issued(result.0)
+  claim every id: InputId { @usage(id) == (old self).usage(id) }
+
+  var best = 0, lowest = (true, Cost { high: i128.max_value(), low: 0 }, 0)
+  var best_hits: Count = 0
+  for at, member in @cover.members {
+    invariant every id: InputId { @standings.get(id)?.usage == (old self).usage(id) }
+    invariant every id: InputId { @standings.get(id)?.drought == (old self).drought(id) }
+    invariant standings_fit(@standings, @cover.members, @seen)
+    invariant if at == 0 {
+      lowest.0 and lowest.1.high == i128.max_value()
+    } else {
+      best < at
+        and (old self).are_rarest_hits(@cover.members[best].input, best_hits)
+        and any rarest in @cover.members[best].input.branches {
+          (lowest.0, lowest.1.value(), lowest.2)
+            == (old self).rank(@cover.members[best].input, rarest)
+        }
+    }
+
+    invariant every i in 0..at {
+      every branch in @cover.members[i].input.branches {
+        (lowest.0, lowest.1.value(), lowest.2) <= (old self).rank(@cover.members[i].input, branch)
+      }
+    }
+
+    input = member.input
+    is_benched = @benched.has(input.id)
+    edit standing = @standings[input.id]
+
+    // An input that loses on its old count would lose on its new one, so few have to be looked up.
+    if standing.rank(input, is_benched, standing.rarest_hits) > lowest { continue }
+    standing.refresh(input.branches, @seen)
+    rank = standing.rank(input, is_benched, standing.drought.counted_hits(standing.rarest_hits))
+    if rank < lowest { (best, best_hits, lowest) = (at, standing.rarest_hits, rank) }
+  }
+
+  chosen = @cover.members[best].input
+  (chosen.id, chosen.run_time, best_hits)
+}
