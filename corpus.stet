@@ -2,11 +2,11 @@
 // their trials. Its parts choose among them, bench them and save them.
 part corpus/benching, corpus/choosing, corpus/restoring
 
-import ./cost { Cost }
+import ./cost
 import ./cover { Branch, Cover, Input, InputId, RunTime }
 import ./drought { Drought }
 import ./sightings { Sightings, count_hits, find_rarest, hits_in }
-import ./standing { Standing, forget, is_most_trials, standings_fit }
+import ./standing { Standing, behind_every_input, forget, is_most_trials, standings_fit }
 import ./usage { Count, Trials, Usage, capped }
 
 // What became of an input that was reported.

@@ -33,7 +33,7 @@ test "a branch that's listed twice is counted once" {
   expect corpus.seen[7].hits == 2 and corpus.seen[0].hits == 1
 }
 
-fn Corpus.chosen_id(edit self) -> InputId { @choose().0 }
+fn Corpus.chosen_id(edit self) -> InputId { @choose().input }
 
 // Hands out trials one at a time, and returns how many each input got, in order of their ids.
 fn Corpus.share_out(edit self, trials: Int) -> List<Int> {

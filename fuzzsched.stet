@@ -7,7 +7,7 @@ part granting, saving, settling
 
 import bytes { Bytes }
 import ./budget { Budget, BudgetError, Grant, GrantId, SavedBudget, SettleError }
-import ./corpus { Corpus, Verdict }
+import ./corpus { Choice, Corpus, Verdict }
 import ./cover { Branch, InputId, RunTime }
 import ./envelope
 import ./target {

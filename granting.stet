@@ -46,7 +46,7 @@ export fn Scheduler.next(edit self) -> Next {
 
   at = next_in_line(@targets)
   edit chosen = @targets[at]
-  (input, run_time, rarest_hits) = chosen.corpus.choose()
+  Choice { input, run_time, rarest_hits } = chosen.corpus.choose()
   var trials = min(@settings.grant_size(run_time), @budget.grantable())
   var source = Source.leftover
   if chosen.owed > 0 {

@@ -29,8 +29,23 @@ pub spec fn Standing.fits(self, branches: Set<Branch>, seen: Map<Branch, Sightin
     and if @rarest is some(rarest) { branches.has(rarest) }
 }
 
-pub fn Standing.rank(self, input: Input, is_benched: Bool, hits: Count) -> (Bool, Cost, Int) {
-  (is_benched, Cost(@usage.total(), input.run_time, hits), Int(input.id))
+// An input's place in line. The fields are compared in this order, and the lowest goes first.
+pub data Rank { is_benched: Bool, cost: Cost, id: Int }
+
+pub Rank is Ordered
+
+// Where a search for the lowest starts. No input costs this much, as `Cost.new` claims.
+pub const behind_every_input = Rank {
+  is_benched: true,
+  cost: Cost { high: i128.max_value(), low: 0 },
+  id: 0,
+}
+
+pub spec fn Rank.value(self) -> (Bool, Int, Int) { (@is_benched, @cost.value(), @id) }
+
+// The input's rank, if its rarest branch counts as having been reached by `hits` reports.
+pub fn Standing.rank(self, input: Input, is_benched: Bool, hits: Count) -> Rank {
+  Rank { is_benched, cost: Cost(@usage.total(), input.run_time, hits), id: Int(input.id) }
 }
 
 // Brings `rarest_hits` up to date. That takes one lookup, unless a report has reached the rarest

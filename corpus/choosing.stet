@@ -46,39 +46,40 @@ pub proof fn rare_is_not_passed_over(corpus: Corpus, chosen: Input, other: Input
   }
 }
 
-// Returns the favored input with the lowest cost, its run time, and how many reports have reached
-// its rarest branch. Benched inputs come last, and a tie goes to the older.
-pub fn Corpus.choose(edit self) -> (InputId, RunTime, Count) {
+// The input that `choose` picked, and how many reports have reached its rarest branch.
+pub data Choice { input: InputId, run_time: RunTime, rarest_hits: Count }
+
+// Returns the favored input with the lowest cost. Benched inputs come last, and a tie goes to the
+// older.
+pub fn Corpus.choose(edit self) -> Choice {
   require not @cover.members.is_empty()
   claim any member in @cover.members {
-    (member.input.id, member.input.run_time) == (result.0, result.1)
+    (member.input.id, member.input.run_time) == (result.input, result.run_time)
       and (old self).is_first_choice(member.input)
-      and (old self).are_rarest_hits(member.input, result.2)
+      and (old self).are_rarest_hits(member.input, result.rarest_hits)
   }
 
-  claim @cover.favors(result.0) and @has_issued(result.0)
+  claim @cover.favors(result.input) and @has_issued(result.input)
   claim every id: InputId { @usage(id) == (old self).usage(id) }
 
-  var best = 0, lowest = (true, Cost { high: i128.max_value(), low: 0 }, 0)
-  var best_hits: Count = 0
+  var best = 0, best_hits: Count = 0, lowest = behind_every_input
   for at, member in @cover.members {
     invariant every id: InputId { @standings.get(id)?.usage == (old self).usage(id) }
     invariant every id: InputId { @standings.get(id)?.drought == (old self).drought(id) }
     invariant standings_fit(@standings, @cover.members, @seen)
     invariant if at == 0 {
-      lowest.0 and lowest.1.high == i128.max_value()
+      lowest == behind_every_input
     } else {
       best < at
         and (old self).are_rarest_hits(@cover.members[best].input, best_hits)
         and any rarest in @cover.members[best].input.branches {
-          (lowest.0, lowest.1.value(), lowest.2)
-            == (old self).rank(@cover.members[best].input, rarest)
+          lowest.value() == (old self).rank(@cover.members[best].input, rarest)
         }
     }
 
     invariant every i in 0..at {
       every branch in @cover.members[i].input.branches {
-        (lowest.0, lowest.1.value(), lowest.2) <= (old self).rank(@cover.members[i].input, branch)
+        lowest.value() <= (old self).rank(@cover.members[i].input, branch)
       }
     }
 
@@ -94,5 +95,5 @@ pub fn Corpus.choose(edit self) -> (InputId, RunTime, Count) {
   }
 
   chosen = @cover.members[best].input
-  (chosen.id, chosen.run_time, best_hits)
+  Choice { input: chosen.id, run_time: chosen.run_time, rarest_hits: best_hits }
 }
