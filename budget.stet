@@ -87,11 +87,11 @@ pub spec fn Budget.is_saved_as(self, saved: SavedBudget) -> Bool {
     and @allowance == saved.allowance
 }
 
-pub spec fn trials_for(grants: [Grant], target: TargetId) -> Int {
+pub spec fn trials_for_target(grants: [Grant], target: TargetId) -> Int {
   grants.sum(grant => if grant.target == target { grant.trials } else { 0 })
 }
 
-pub spec fn trials_on(grants: [Grant], target: TargetId, input: InputId) -> Int {
+pub spec fn trials_for_input(grants: [Grant], target: TargetId, input: InputId) -> Int {
   grants.sum(grant => if grant.target == target and grant.input == input {
     grant.trials
   } else {
@@ -100,19 +100,21 @@ pub spec fn trials_on(grants: [Grant], target: TargetId, input: InputId) -> Int 
 }
 
 pub proof fn held_is_part_of_all(grants: [Grant], target: TargetId, input: InputId) {
-  claim trials_for(grants, target) <= grants.sum(grant => grant.trials)
-  claim trials_on(grants, target, input) <= grants.sum(grant => grant.trials)
+  claim trials_for_target(grants, target) <= grants.sum(grant => grant.trials)
+  claim trials_for_input(grants, target, input) <= grants.sum(grant => grant.trials)
 }
 
 // The trials that are spent, and those that workers hold.
 pub spec fn Budget.taken(self) -> Int { @spent + @open.values().sum(grant => grant.trials) }
 
 // The trials in a target's open grants.
-pub spec fn Budget.held_for(self, target: TargetId) -> Int { trials_for(@open.values(), target) }
+pub spec fn Budget.held_for(self, target: TargetId) -> Int {
+  trials_for_target(@open.values(), target)
+}
 
 // The trials in the open grants for one of its inputs.
 pub spec fn Budget.held_on(self, target: TargetId, input: InputId) -> Int {
-  trials_on(@open.values(), target, input)
+  trials_for_input(@open.values(), target, input)
 }
 
 pub proof fn held_is_in_budget(budget: Budget, target: TargetId, input: InputId) {

@@ -2,9 +2,10 @@
 // their trials. Its parts choose among them, bench them and save them.
 part corpus/benching, corpus/choosing, corpus/restoring
 
+import bytes { Bytes }
 import ./cost
 import ./cover { Branch, Cover, Input, InputId, RunTime }
-import ./drought { Drought }
+import ./misses { Misses }
 import ./sightings { Sightings, count_hits, find_rarest, hits_in }
 import ./standing { Standing, behind_every_input, forget, is_most_trials, standings_fit }
 import ./usage { Count, Trials, Usage, capped }
@@ -48,7 +49,7 @@ pub type Corpus {
   claim every method except [report] {
     identical(@cover, old @cover) and identical(@seen, old @seen) and @reports == old @reports
   }
-  claim every method except [report, count_reported] { @has_droughts_of(old self) }
+  claim every method except [report, add_misses] { @has_misses_of(old self) }
   claim every method except [end_turn] { identical(@benched, old @benched) }
 
 // How many reports have reached a branch.
@@ -60,14 +61,14 @@ pub spec fn Corpus.branches_hit(self) -> Int { @seen.count((_, sightings) => sig
 // The trials that count against an input, or none if it isn't favored.
 pub spec fn Corpus.usage(self, id: InputId) -> Usage? { @standings.get(id)?.usage }
 
-pub spec fn Corpus.trials_on(self, id: InputId) -> Int {
+pub spec fn Corpus.trials_against(self, id: InputId) -> Int {
   if @usage(id) is some(usage) { capped(usage.charged + usage.held) } else { 0 }
 }
 
-pub spec fn Corpus.drought(self, id: InputId) -> Drought? { @standings.get(id)?.drought }
+pub spec fn Corpus.misses(self, id: InputId) -> Misses? { @standings.get(id)?.misses }
 
-pub spec fn Corpus.has_droughts_of(self, earlier: Corpus) -> Bool {
-  every id: InputId { @drought(id) == earlier.drought(id) }
+pub spec fn Corpus.has_misses_of(self, earlier: Corpus) -> Bool {
+  every id: InputId { @misses(id) == earlier.misses(id) }
 }
 
 pub spec fn Corpus.has_issued(self, id: InputId) -> Bool { Int(id) <= @reports }
@@ -114,7 +115,7 @@ pub spec fn Corpus.is_told_by(self, earlier: Corpus, verdict: Verdict) -> Bool {
 
 // A report adds one hit to each of its branches. The inputs that stay keep their trials, and a new
 // one starts with none if it's a discovery, or else with the most of any that it replaces. Those
-// that stay keep their droughts too, and a new one has none.
+// that stay keep their misses too, and a new one has none.
 pub spec fn Corpus.has_counted(
   self,
   earlier: Corpus,
@@ -129,14 +130,14 @@ pub spec fn Corpus.has_counted(
         none => true
         some(usage) => if verdict is :kept(kept) and id == kept.input {
           usage.held == 0
-            and @drought(id) == Drought {}
+            and @misses(id) == Misses {}
             and if earlier.lacks_any(branches) {
               usage.charged == 0
             } else {
               is_most_trials(usage.charged, earlier.standings, kept.dropped)
             }
         } else {
-          earlier.usage(id) == usage and @drought(id) == earlier.drought(id)
+          earlier.usage(id) == usage and @misses(id) == earlier.misses(id)
         }
       }
     }
@@ -231,8 +232,8 @@ pub fn Corpus.settle(edit self, input: InputId, granted: Trials, charge: Trials)
   if edit @standings.get(input) is some(standing) { standing.usage.settle(granted, charge) }
 }
 
-// An input's drought has been lengthened, if it's still favored, and no other's.
-pub spec fn Corpus.has_lengthened(
+// Misses have been added to one input, if it's still favored, and to no other.
+pub spec fn Corpus.has_added_misses(
   self,
   earlier: Corpus,
   input: InputId,
@@ -240,20 +241,21 @@ pub spec fn Corpus.has_lengthened(
   trials: Count,
 ) -> Bool {
   every id: InputId {
-    if id == input and earlier.drought(id) is some(was) {
-      @drought(id) == was.with_trials(hits, trials)
+    if id == input and earlier.misses(id) is some(was) {
+      @misses(id) == was.with_more(hits, trials)
     } else {
-      @drought(id) == earlier.drought(id)
+      @misses(id) == earlier.misses(id)
     }
   }
 }
 
-// Notes the reported trials of a grant that was given when the input's rarest branch had `hits`.
-pub fn Corpus.count_reported(edit self, input: InputId, hits: Count, trials: Count) {
-  claim @has_lengthened(old self, input, hits, trials)
+// Adds the reported trials of a grant that was given when the input's rarest branch had `hits`.
+// They only count as misses for as long as it has no more.
+pub fn Corpus.add_misses(edit self, input: InputId, hits: Count, trials: Count) {
+  claim @has_added_misses(old self, input, hits, trials)
   claim every id: InputId { @usage(id) == (old self).usage(id) }
 
   if edit @standings.get(input) is some(standing) {
-    standing.drought = standing.drought.with_trials(hits, trials)
+    standing.misses = standing.misses.with_more(hits, trials)
   }
 }

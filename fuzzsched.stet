@@ -348,7 +348,7 @@ export fn Scheduler.report(
   claim if succeeds and result is :kept(kept) and kept.new_branches == 0 {
     was = (old @targets)[Int(target)].corpus
     every id in kept.dropped {
-      @targets[Int(target)].corpus.trials_on(kept.input) >= was.trials_on(id)
+      @targets[Int(target)].corpus.trials_against(kept.input) >= was.trials_against(id)
     }
   }
 

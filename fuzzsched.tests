@@ -250,7 +250,7 @@ test "an input that gets a little faster during each of its grants doesn't keep 
   expect steady_turns == 2
 }
 
-test "a paused target gets nothing, and its minimum again as soon as it's resumed" {
+test "a paused target gets nothing, and its minimum again as soon as it's unpaused" {
   var scheduler = engagement(1000, bonus_per_round: 10)
   _ = scheduler.add_seeded(2)
   paused = scheduler.add_seeded(3)
@@ -260,7 +260,7 @@ test "a paused target gets nothing, and its minimum again as soon as it's resume
   expect scheduler.run(1) == [(1, 3)] and scheduler.progress().round == 2
 }
 
-test "pausing and resuming doesn't earn a second minimum in one round" {
+test "pausing and unpausing doesn't earn a second minimum in one round" {
   var scheduler = engagement(1000, bonus_per_round: 10)
   _ = scheduler.add_seeded(2)
   flapping = scheduler.add_seeded(3)

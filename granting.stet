@@ -230,7 +230,7 @@ spec fn Scheduler.has_noted(self, earlier: Scheduler, grant: Grant) -> Bool {
   is_held = every at, each in earlier.targets {
     held = if at == Int(grant.target) { grant.trials } else { 0 }
     @targets[at].corpus.has_added(each.corpus, grant.input, held, charge: 0)
-      and @targets[at].corpus.has_droughts_of(each.corpus)
+      and @targets[at].corpus.has_misses_of(each.corpus)
   }
 
   has_origin and is_held

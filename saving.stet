@@ -253,11 +253,12 @@ fn Scheduler.restore(saved: Saved) -> Scheduler? {
 // The trials that count as held, for a target or an input, are those of these grants.
 spec fn are_holding(targets: [Target], grants: [Grant]) -> Bool {
   every at, each in targets {
-    each.since_discovery.held == budget.trials_for(grants, TargetId(at)) and every id: InputId {
-      if each.corpus.usage(id) is some(usage) {
-        usage.held == budget.trials_on(grants, TargetId(at), id)
+    each.since_discovery.held == budget.trials_for_target(grants, TargetId(at))
+      and every id: InputId {
+        if each.corpus.usage(id) is some(usage) {
+          usage.held == budget.trials_for_input(grants, TargetId(at), id)
+        }
       }
-    }
   }
 }
 

@@ -39,7 +39,7 @@ test "a save in the first format is still read" {
 }
 
 test "a save in the second format is still written and read" {
-  // It has a drought, a benched input and target, and an open grant's origin.
+  // It has misses, a benched input and target, and an open grant's origin.
   var original = sample()
   original.set_paused(TargetId(1), false)
   _ = original.report(TargetId(1), [1], 1ms)

@@ -41,7 +41,7 @@ export fn Scheduler.settle(edit self, grant: GrantId, used: Trials) fails Settle
   if @origins.swap_remove(grant) is some(origin) {
     reported = min(used, served.corpus.reports - origin.reports)
     if reported > 0 {
-      served.corpus.count_reported(closed.input, origin.rarest_hits, reported)
+      served.corpus.add_misses(closed.input, origin.rarest_hits, reported)
     }
 
     // Later rounds may have begun by now, so a share or the bonus can grow past its usual size.
@@ -103,7 +103,7 @@ spec fn Scheduler.has_charged(self, earlier: Scheduler, given: Grant, used: Tria
   }
 }
 
-// **Rarity.** Its input's drought grows by the trials that were run, but by no more than its
+// **Rarity.** Its input's misses grow by the trials that were run, but by no more than its
 // target's reports while it was open.
 spec fn Scheduler.has_counted_misses(self, earlier: Scheduler, given: Grant, used: Trials) -> Bool {
   every at, was in earlier.targets {
@@ -111,9 +111,9 @@ spec fn Scheduler.has_counted_misses(self, earlier: Scheduler, given: Grant, use
         and earlier.origins.get(given.id) is some(origin)
         and min(used, was.corpus.reports - origin.reports) > 0 {
       reported = min(used, was.corpus.reports - origin.reports)
-      @targets[at].corpus.has_lengthened(was.corpus, given.input, origin.rarest_hits, reported)
+      @targets[at].corpus.has_added_misses(was.corpus, given.input, origin.rarest_hits, reported)
     } else {
-      @targets[at].corpus.has_droughts_of(was.corpus)
+      @targets[at].corpus.has_misses_of(was.corpus)
     }
   }
 }

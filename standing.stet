@@ -1,7 +1,7 @@
 // What counts for and against one favored input, when the next grant's input is chosen.
 import ./cost { Cost }
 import ./cover { Branch, Input, InputId, Member }
-import ./drought { Drought }
+import ./misses { Misses }
 import ./sightings { Sightings, find_rarest, hits_in }
 import ./usage { Count, Trials, Usage }
 
@@ -9,7 +9,7 @@ import ./usage { Count, Trials, Usage }
 // often it had been reached. Hits only grow, so that's never too high.
 pub data Standing {
   usage: Usage,
-  drought: Drought = Drought {},
+  misses: Misses = Misses {},
   rarest: Branch? = none,
   rarest_hits: Count = 1,
 }
@@ -53,7 +53,7 @@ pub fn Standing.rank(self, input: Input, is_benched: Bool, hits: Count) -> Rank 
 pub fn Standing.refresh(edit self, branches: Set<Branch>, seen: Map<Branch, Sightings>) {
   proved require not branches.is_empty() and every branch in branches { seen.has(branch) }
   proved require @fits(branches, seen)
-  claim @fits(branches, seen) and @usage == old @usage and @drought == old @drought
+  claim @fits(branches, seen) and @usage == old @usage and @misses == old @misses
   claim any branch in branches { @rarest_hits == hits_in(seen, branch) }
 
   if @rarest is some(rarest) and seen[rarest].hits == @rarest_hits { return }

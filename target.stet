@@ -102,7 +102,8 @@ pub spec fn Target.stalled_for(self) -> Int {
   capped(@since_discovery.charged + @since_discovery.held)
 }
 
-// Of two active targets, the one with the lower place is served first.
+// Of two active targets, the one with the lower place is served first. A place starts with 0 for a
+// target that's owed trials, 2 for another that's benched, and 1 for the rest.
 pub spec fn Target.place(self, is_new_round: Bool) -> (Int, Int) {
   due = @due(is_new_round)
   if due > 0 { (0, @minimum_share - due) } else { (1 + Int(@is_benched), @stalled_for()) }
@@ -176,12 +177,17 @@ pub fn next_in_line(targets: [Target]) -> Size {
   targets.find_min_by(target => target.rank()) else panic("one target is active")
 }
 
+// Every target in one tier is served before any in the next.
+type Tier = owed | ready | benched | inactive
+
+// Within a tier, the target that has had the fewest trials goes first. For one that's owed, those
+// are the trials of this round's share. For the others, they're the trials since a discovery.
 fn Target.rank(self) -> (Int, Int) {
   if not @is_active() {
-    (3, 0)
+    (Int(Tier.inactive), 0)
   } else if @owed > 0 {
-    (0, @minimum_share - @owed)
+    (Int(Tier.owed), @minimum_share - @owed)
   } else {
-    (if @is_benched { 2 } else { 1 }, @since_discovery.total())
+    (Int(if @is_benched { Tier.benched } else { Tier.ready }), @since_discovery.total())
   }
 }

@@ -10,15 +10,19 @@ pub spec fn Corpus.are_rarest_hits(self, input: Input, hits: Int) -> Bool {
 
 // While an input's trials miss its rarest branch, every fourth of them counts as a hit.
 pub spec fn Corpus.hits_for_misses(self, input: Input) -> Int {
-  drought = @drought(input.id) else return 0
-  if @are_rarest_hits(input, drought.hits) { drought.trials / 4 } else { 0 }
+  misses = @misses(input.id) else return 0
+  if @are_rarest_hits(input, misses.hits) { misses.trials / 4 } else { 0 }
 }
 
 // Whether an input is benched, then what it would cost if it were judged by one of its branches,
 // and then its age.
 pub spec fn Corpus.rank(self, input: Input, branch: Branch) -> (Bool, Int, Int) {
   hits = max(@hits(branch), @hits_for_misses(input))
-  (@benched.has(input.id), cost.exact(@trials_on(input.id), input.run_time, hits), Int(input.id))
+  (
+    @benched.has(input.id),
+    cost.exact(@trials_against(input.id), input.run_time, hits),
+    Int(input.id),
+  )
 }
 
 // Judged by its rarest branch, an input ranks ahead of every favored one, by any of theirs.
@@ -31,12 +35,12 @@ pub spec fn Corpus.is_first_choice(self, input: Input) -> Bool {
 }
 
 // Whatever the formula, a rare branch is never passed over for commoner ones, if its input is no
-// slower, has had no more trials, and is neither benched nor in a drought that outweighs its hits.
+// slower, has had no more trials, isn't benched, and has no misses that outweigh its hits.
 pub proof fn rare_is_not_passed_over(corpus: Corpus, chosen: Input, other: Input, rare: Branch) {
   require corpus.is_first_choice(chosen)
   require cover.holds(corpus.cover.members, other), other.branches.has(rare)
   require other.run_time <= chosen.run_time
-  require corpus.trials_on(other.id) <= corpus.trials_on(chosen.id)
+  require corpus.trials_against(other.id) <= corpus.trials_against(chosen.id)
   require corpus.hits_for_misses(other) <= corpus.hits(rare), not corpus.benched.has(other.id)
   claim any branch in chosen.branches { corpus.hits(branch) <= corpus.hits(rare) }
 
@@ -65,7 +69,7 @@ pub fn Corpus.choose(edit self) -> Choice {
   var best = 0, best_hits: Count = 0, lowest = behind_every_input
   for at, member in @cover.members {
     invariant every id: InputId { @standings.get(id)?.usage == (old self).usage(id) }
-    invariant every id: InputId { @standings.get(id)?.drought == (old self).drought(id) }
+    invariant every id: InputId { @standings.get(id)?.misses == (old self).misses(id) }
     invariant standings_fit(@standings, @cover.members, @seen)
     invariant if at == 0 {
       lowest == behind_every_input
@@ -90,7 +94,7 @@ pub fn Corpus.choose(edit self) -> Choice {
     // An input that loses on its old count would lose on its new one, so few have to be looked up.
     if standing.rank(input, is_benched, standing.rarest_hits) > lowest { continue }
     standing.refresh(input.branches, @seen)
-    rank = standing.rank(input, is_benched, standing.drought.counted_hits(standing.rarest_hits))
+    rank = standing.rank(input, is_benched, standing.misses.counted_hits(standing.rarest_hits))
     if rank < lowest { (best, best_hits, lowest) = (at, standing.rarest_hits, rank) }
   }
 

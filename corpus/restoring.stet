@@ -9,7 +9,10 @@ pub data SavedCorpus {
   benched: Set<InputId> = Set(),
 }
 
-pub data SavedInput { input: Input, charged: Trials, drought: Drought = Drought {} }
+pub data SavedInput { input: Input, charged: Trials, misses: Misses = Misses {} }
+
+// A save's bytes depend on the names of its fields, and this one was first saved under another.
+pub SavedInput is Bytes { misses as "drought" }
 
 pub spec fn SavedCorpus.inputs(self) -> [Input] { @favored.map(each => each.input) }
 
@@ -28,7 +31,7 @@ pub spec fn Corpus.is_saved_as(self, saved: SavedCorpus) -> Bool {
     and identical(@benched, saved.benched)
     and (every branch: Branch { @hits(branch) == (saved.hits.get(branch) else 0) })
     and every each in saved.favored {
-      @usage(each.input.id)?.charged == each.charged and @drought(each.input.id) == each.drought
+      @usage(each.input.id)?.charged == each.charged and @misses(each.input.id) == each.misses
     }
 }
 
@@ -37,7 +40,7 @@ pub fn Corpus.saved(self) -> SavedCorpus {
 
   favored = @cover.members.map(member => {
     standing = @standings[member.input.id]
-    SavedInput { input: member.input, charged: standing.usage.charged, drought: standing.drought }
+    SavedInput { input: member.input, charged: standing.usage.charged, misses: standing.misses }
   })
 
   var hits = Map<Branch, Count>()
@@ -89,7 +92,7 @@ fn restore_standings(
   claim every each in favored {
     result.get(each.input.id) is some(standing)
       and standing.usage == Usage { charged: each.charged }
-      and standing.drought == each.drought
+      and standing.misses == each.misses
       and standing.fits(each.input.branches, seen)
   }
 
@@ -98,7 +101,7 @@ fn restore_standings(
     (rarest, rarest_hits) = find_rarest(each.input.branches, seen)
     standings[each.input.id] = Standing {
       usage: Usage { charged: each.charged },
-      drought: each.drought,
+      misses: each.misses,
       rarest,
       rarest_hits,
     }

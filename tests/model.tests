@@ -7,14 +7,20 @@ import ../cover { InputId }
 import ../fuzzsched { Next, Progress, Scheduler, Settings }
 import ../target { TargetId }
 
-data Saved { id: Int, branches: List<u64>, micros: Int, charged: Int = 0, is_benched: Bool = false }
+data ModelInput {
+  id: Int,
+  branches: List<u64>,
+  micros: Int,
+  charged: Int = 0,
+  is_benched: Bool = false,
+}
 
 data ModelTarget {
   minimum: Int,
   is_paused: Bool = false,
   is_benched: Bool = false,
   reports: List<List<u64>> = [],
-  favored: List<Saved> = [],
+  favored: List<ModelInput> = [],
   charged_since_discovery: Int = 0,
 }
 
@@ -51,7 +57,7 @@ data Model {
   lost_ids: Int = 0,
 }
 
-fn is_spare(input: Saved, all: [Saved]) -> Bool {
+fn is_spare(input: ModelInput, all: [ModelInput]) -> Bool {
   input.branches.all(
     branch => all.any(other => other.id != input.id and other.branches.has(branch))
   )
@@ -60,18 +66,18 @@ fn is_spare(input: Saved, all: [Saved]) -> Bool {
 fn ModelTarget.hits(self, branch: u64) -> Int { @reports.count(report => report.has(branch)) }
 
 // How many of the target's first reports reached the input's rarest branch.
-fn ModelTarget.rarest_hits(self, input: Saved, reports: Int) -> Int {
+fn ModelTarget.rarest_hits(self, input: ModelInput, reports: Int) -> Int {
   input.branches.map(branch => @reports[..reports].count(each => each.has(branch))).sorted()[0]
 }
 
-fn ModelTarget.slowest_first(self) -> List<Saved> {
+fn ModelTarget.slowest_first(self) -> List<ModelInput> {
   @favored.sorted_by(each => (-each.micros, -each.id))
 }
 
 fn ModelTarget.report(edit self, branches: [u64], micros: Int, open: [Grant]) -> Verdict {
   new_branches = Set.of(branches).count(branch => @hits(branch) == 0)
   @reports.push(copy branches)
-  var input = Saved { id: @reports.size, branches: copy branches, micros }
+  var input = ModelInput { id: @reports.size, branches: copy branches, micros }
   var all = @favored + [input]
   replaces_slower = @favored.any(other => other.micros > micros and is_spare(other, all))
   if new_branches == 0 and not replaces_slower { return :redundant }
@@ -126,7 +132,7 @@ fn Model.stall(self, at: Int) -> Int {
 }
 
 // The reported trials of the input's grants that were given since its rarest branch was reached.
-fn Model.misses(self, at: Int, input: Saved) -> Int {
+fn Model.misses(self, at: Int, input: ModelInput) -> Int {
   served = @targets[at]
   hits = served.rarest_hits(input, served.reports.size)
   @history
@@ -134,7 +140,7 @@ fn Model.misses(self, at: Int, input: Saved) -> Int {
     .sum(given => if served.rarest_hits(input, given.reports) == hits { given.reported } else { 0 })
 }
 
-fn Model.cost(self, at: Int, input: Saved) -> Integer {
+fn Model.cost(self, at: Int, input: ModelInput) -> Integer {
   held = @trials_where(
     given => given.used is none
       and Int(given.grant.target) == at
@@ -145,7 +151,7 @@ fn Model.cost(self, at: Int, input: Saved) -> Integer {
 }
 
 // The favored inputs are oldest first, so a tie goes to the older.
-fn Model.cheapest(self, at: Int) -> Saved {
+fn Model.cheapest(self, at: Int) -> ModelInput {
   ready = @targets[at].favored.filter(input => not input.is_benched)
   choices = if ready.is_empty() { @targets[at].favored } else { ready }
   var best = choices[0]
