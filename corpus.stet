@@ -80,7 +80,11 @@ pub fn Corpus.new() -> Corpus {
   Corpus { cover: Cover.new() }
 }
 
-pub fn Corpus.branch_count(self) -> Size { @seen.size }
+pub fn Corpus.branch_count(self) -> Size {
+  claim result == @branches_hit()
+
+  @seen.size
+}
 
 // Each favored input was favored before, or else is the one that the verdict kept.
 pub spec fn Corpus.follows(

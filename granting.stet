@@ -24,6 +24,11 @@ export fn Scheduler.next(edit self) -> Next {
 
   claim result is :work(_) or identical(self, old self)
 
+  // Trials that a target is owed are never given away, and a new round can always pay what it owes.
+  claim if @round_since(old self).is_new or total_owed(was) <= old @budget.available {
+    total_owed(@targets) <= @budget.available
+  }
+
   // Each of these rules is spelled out below.
   claim if result is :work(grant) { @has_booked(old self, grant) }
   claim if result is :work(grant) { @has_kept_rounds(old self, grant) }
@@ -45,6 +50,10 @@ export fn Scheduler.next(edit self) -> Next {
   }
 
   at = next_in_line(@targets)
+  prove every i, each in @targets { each.since_discovery.held == @budget.held_for(TargetId(i)) }
+  prove every i, each in @targets { identical(each.corpus, was[i].corpus) }
+  spec before = @targets
+  spec books = @budget
   edit chosen = @targets[at]
   Choice { input, run_time, rarest_hits } = chosen.corpus.choose()
   var trials = min(@settings.grant_size(run_time), @budget.grantable())
@@ -68,6 +77,16 @@ export fn Scheduler.next(edit self) -> Next {
     rarest_hits,
   }
 
+  prove every i, each in @targets {
+    each.since_discovery.held == before[i].since_discovery.held + if i == at { trials } else { 0 }
+  }
+
+  prove every i in 0..@targets.size {
+    @budget.held_for(TargetId(i)) == books.held_for(TargetId(i)) + if i == at { trials } else { 0 }
+  }
+
+  prove every i, each in @targets { each.corpus.reports == was[i].corpus.reports }
+  prove every _, open in @budget.open { identical(open, given) or books.open.get(open.id) == open }
   :work(given)
 }
 
@@ -134,14 +153,7 @@ spec fn Scheduler.has_kept_rounds(self, earlier: Scheduler, grant: Grant) -> Boo
   is_bonus = was[Int(grant.target)].due(round.is_new) == 0 and round.bonus > 0
   has_paid_bonus = @bonus_left == round.bonus - if is_bonus { grant.trials } else { 0 }
 
-  // Trials that a target is owed are never given away, and a new round can always pay what it owes.
-  could_pay = round.is_new or total_owed(was) <= earlier.budget.available
-  can_pay = total_owed(@targets) <= @budget.available
-
-  @round == earlier.round + Int(is_round_due)
-    and has_paid_share
-    and has_paid_bonus
-    and if could_pay { can_pay }
+  @round == earlier.round + Int(is_round_due) and has_paid_share and has_paid_bonus
 }
 
 spec fn Scheduler.has_picked_target(self, earlier: Scheduler, grant: Grant) -> Bool {

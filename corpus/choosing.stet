@@ -50,6 +50,14 @@ pub proof fn rare_is_not_passed_over(corpus: Corpus, chosen: Input, other: Input
   }
 }
 
+// However cheap a benched input is, it's only the first choice if they're all benched.
+pub proof fn benched_is_last(corpus: Corpus, chosen: Input) {
+  about corpus.is_first_choice(chosen)
+  claim if corpus.is_first_choice(chosen) and corpus.benched.has(chosen.id) {
+    every member in corpus.cover.members { corpus.benched.has(member.input.id) }
+  }
+}
+
 // The input that `choose` picked, and how many reports have reached its rarest branch.
 pub data Choice { input: InputId, run_time: RunTime, rarest_hits: Count }
 
@@ -63,6 +71,7 @@ pub fn Corpus.choose(edit self) -> Choice {
       and (old self).are_rarest_hits(member.input, result.rarest_hits)
   }
 
+  claim @branches_hit() == (old self).branches_hit()
   claim @cover.favors(result.input) and @has_issued(result.input)
   claim every id: InputId { @usage(id) == (old self).usage(id) }
 
