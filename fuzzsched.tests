@@ -1,23 +1,14 @@
+import ./tests/helpers { add_seeded, take_work }
+
 fn engagement(budget: Trials, bonus_per_round: Trials = 0, max_grant: GrantSize = 10) -> Scheduler {
   Scheduler.new(Settings { budget, bonus_per_round, max_grant })
-}
-
-fn Scheduler.add_seeded(edit self, minimum_share: Trials, run_time: RunTime = 1ms) -> TargetId {
-  id = @add_target(minimum_share)
-  _ = @report(id, [0], run_time)
-  id
-}
-
-fn Scheduler.take_work(edit self) -> Grant {
-  :work(grant) = @next() else panic("there should be work")
-  grant
 }
 
 // Runs some grants in full, and returns the target and the trials of each.
 fn Scheduler.run(edit self, grants: Int) -> List<(Int, Int)> {
   var given = List<(Int, Int)>()
   for _ in 0..grants {
-    grant = @take_work()
+    grant = take_work(edit self)
     @settle(grant.id, grant.trials)
     given.push((Int(grant.target), grant.trials))
   }
@@ -58,8 +49,8 @@ test "there's no work until a target has an input that reaches something" {
 
 test "a worker waits while others hold the last trials, and gets those that they hand back" {
   var scheduler = engagement(10)
-  _ = scheduler.add_seeded(10)
-  first = scheduler.take_work()
+  _ = add_seeded(edit scheduler, 10)
+  first = take_work(edit scheduler)
   expect scheduler.next() == :wait
   scheduler.settle(first.id, 7)
   expect scheduler.run(1) == [(0, 3)]
@@ -68,8 +59,8 @@ test "a worker waits while others hold the last trials, and gets those that they
 
 test "a round gives out the minimum shares in turn, and then its bonus" {
   var scheduler = engagement(1000, bonus_per_round: 12)
-  _ = scheduler.add_seeded(25)
-  _ = scheduler.add_seeded(4)
+  _ = add_seeded(edit scheduler, 25)
+  _ = add_seeded(edit scheduler, 4)
   expect scheduler.run(6) == [(0, 10), (1, 4), (0, 10), (0, 5), (1, 10), (1, 2)]
   expect scheduler.round == 1
   expect scheduler.run(1) == [(0, 10)] and scheduler.round == 2
@@ -77,57 +68,59 @@ test "a round gives out the minimum shares in turn, and then its bonus" {
 
 test "a target that stays stalled gets its minimum in every round, and no more" {
   var scheduler = engagement(1_000_000, bonus_per_round: 10)
-  busy = scheduler.add_seeded(2)
-  _ = scheduler.add_seeded(3)
+  busy = add_seeded(edit scheduler, 2)
+  _ = add_seeded(edit scheduler, 3)
   for round in 1..=500 {
     expect scheduler.run(2) == [(0, 2), (1, 3)]
-    _ = scheduler.report(busy, [u64(round)], 1ms)
+    _ = scheduler.report(busy, [u64(1 + round)], 100us)
     expect scheduler.run(1) == [(0, 10)] and scheduler.round == round
   }
 }
 
 test "a new branch brings the bonus back to a stalled target, but a faster input doesn't" {
   var scheduler = engagement(1000, bonus_per_round: 100)
-  _ = scheduler.add_seeded(1)
-  stalled = scheduler.add_seeded(50)
+  _ = add_seeded(edit scheduler, 1)
+  stalled = add_seeded(edit scheduler, 50)
   _ = scheduler.run(6)
-  expect scheduler.report(stalled, [0], 5us) is :kept(_)
+  expect scheduler.report(stalled, [1], 5us) is :kept(_)
   expect scheduler.run(1) == [(0, 10)]
-  _ = scheduler.report(stalled, [0, 1], 1ms)
+  _ = scheduler.report(stalled, [1, 2], 100us)
   expect scheduler.run(1) == [(1, 10)]
 }
 
 test "workers that ask at the same time are spread over equal targets" {
   var scheduler = engagement(1000, bonus_per_round: 100)
-  _ = scheduler.add_seeded(0)
-  _ = scheduler.add_seeded(0)
-  for expected in [0, 1, 0, 1] { expect scheduler.take_work().target == TargetId(expected) }
+  _ = add_seeded(edit scheduler, 0)
+  _ = add_seeded(edit scheduler, 0)
+  for expected in [0, 1, 0, 1] {
+    expect take_work(edit scheduler).target == TargetId(expected)
+  }
 }
 
 test "a target that joins during a round gets its minimum in that round" {
   var scheduler = engagement(1000, bonus_per_round: 20)
-  _ = scheduler.add_seeded(5)
+  _ = add_seeded(edit scheduler, 5)
   _ = scheduler.run(2)
-  _ = scheduler.add_seeded(7)
+  _ = add_seeded(edit scheduler, 7)
   expect scheduler.run(1) == [(1, 7)] and scheduler.round == 1
 }
 
 test "the rest of a share is only owed again if some of it ran, and there was a discovery" {
   var scheduler = engagement(1000, bonus_per_round: 1)
-  vault = scheduler.add_seeded(10)
-  (branch, used, next_size) = each((1, 3, 7), (0, 3, 1), (1, 0, 1))
-  grant = scheduler.take_work()
-  expect scheduler.report(vault, [0, u64(branch)], 5us) is :kept(_)
+  vault = add_seeded(edit scheduler, 10)
+  (branch, used, next_size) = each((2, 3, 7), (1, 3, 1), (2, 0, 1))
+  grant = take_work(edit scheduler)
+  expect scheduler.report(vault, [1, u64(branch)], 5us) is :kept(_)
   scheduler.settle(grant.id, used)
-  expect scheduler.take_work().trials == next_size
+  expect take_work(edit scheduler).trials == next_size
 }
 
 test "a target whose grants always come back unused doesn't hold up the others" {
   var scheduler = engagement(1000)
-  broken = scheduler.add_seeded(5)
-  _ = scheduler.add_seeded(5)
+  broken = add_seeded(edit scheduler, 5)
+  _ = add_seeded(edit scheduler, 5)
   for _ in 0..3 {
-    grant = scheduler.take_work()
+    grant = take_work(edit scheduler)
     expect grant.target == broken
     scheduler.settle(grant.id, 0)
     expect scheduler.run(1) == [(1, 5)]
@@ -136,8 +129,8 @@ test "a target whose grants always come back unused doesn't hold up the others" 
 
 test "a target whose grants always come back unused doesn't keep the bonus or the last trials" {
   var scheduler = engagement(57, bonus_per_round: 20)
-  broken = scheduler.add_seeded(5)
-  _ = scheduler.add_seeded(5)
+  broken = add_seeded(edit scheduler, 5)
+  _ = add_seeded(edit scheduler, 5)
   var grants = 0
   while grants < 100 and scheduler.next() is :work(grant) {
     scheduler.settle(grant.id, if grant.target == broken { 0 } else { grant.trials })
@@ -149,23 +142,25 @@ test "a target whose grants always come back unused doesn't keep the bonus or th
 
 test "an input that kills each worker that's given it doesn't keep the others from their turn" {
   var scheduler = engagement(100)
-  vault = scheduler.add_seeded(10)
-  _ = scheduler.report(vault, [1], 1ms)
-  deadly = scheduler.take_work()
+  _ = add_seeded(edit scheduler, 10, seeds: [[1], [2]])
+  deadly = take_work(edit scheduler)
   scheduler.settle(deadly.id, 0)
-  expect scheduler.take_work().input != deadly.input
+  expect take_work(edit scheduler).input != deadly.input
 }
 
-type Few = Int where 0 <= it <= 3
+type UpToThree = Int where 0 <= it <= 3
 
 // For each of a target's inputs, `runs` has the most trials that a worker ever gets through.
-data Sketch { minimum_share: Few, runs: [Few; 2] }
+data Sketch { minimum_share: UpToThree, runs: [UpToThree; 2] }
 
-test "an engagement finishes if any input can run" (budget: u8, bonus: Few, sketches: [Sketch; 3]) {
+test "an engagement finishes if any input can run" (
+  budget: u8,
+  bonus: UpToThree,
+  sketches: [Sketch; 3],
+) {
   var scheduler = engagement(budget, bonus, max_grant: 3)
   for sketch in sketches {
-    id = scheduler.add_seeded(sketch.minimum_share)
-    _ = scheduler.report(id, [1], 1ms)
+    _ = add_seeded(edit scheduler, sketch.minimum_share, seeds: [[1], [2]])
   }
 
   var grants = 0
@@ -189,59 +184,58 @@ test "unused grants that add up to more than the largest Int leave the budget wh
   }
 
   var scheduler = Scheduler.new(settings)
-  vault = scheduler.add_seeded(0, 1us)
-  for _ in 0..10 { scheduler.settle(scheduler.take_work().id, 0) }
+  vault = add_seeded(edit scheduler, 0, 1us)
+  for _ in 0..10 { scheduler.settle(take_work(edit scheduler).id, 0) }
   expect scheduler.target_progress(vault).trials_since_discovery == most
   expect scheduler.progress().available == most
 }
 
 test "trials that are too few for another round lengthen the last one" {
   var scheduler = engagement(17)
-  _ = scheduler.add_seeded(6)
-  _ = scheduler.add_seeded(4)
+  _ = add_seeded(edit scheduler, 6)
+  _ = add_seeded(edit scheduler, 4)
   expect scheduler.run(3) == [(0, 6), (1, 4), (1, 7)]
   expect scheduler.round == 1 and scheduler.next() == :finished
 }
 
 test "the budget wins when it can't pay for the first round" {
   var scheduler = engagement(25)
-  _ = scheduler.add_seeded(Int.max_value())
-  _ = scheduler.add_seeded(Int.max_value())
+  _ = add_seeded(edit scheduler, Int.max_value())
+  _ = add_seeded(edit scheduler, Int.max_value())
   expect scheduler.run(3) == [(0, 10), (1, 10), (0, 5)]
   expect scheduler.next() == :finished
 }
 
 test "a slow input is handed out in smaller grants" {
   var scheduler = engagement(1000)
-  _ = scheduler.add_seeded(50, 300ms)
-  _ = scheduler.add_seeded(50, 1h)
-  _ = scheduler.add_seeded(50, 0s)
+  _ = add_seeded(edit scheduler, 50, 300ms)
+  _ = add_seeded(edit scheduler, 50, 1h)
+  _ = add_seeded(edit scheduler, 50, 0s)
   expect scheduler.run(3) == [(0, 3), (1, 1), (2, 10)]
 }
 
 test "a grant can be settled after its input has been dropped" {
   var scheduler = engagement(100)
-  vault = scheduler.add_seeded(10)
-  grant = scheduler.take_work()
-  :kept(kept) = scheduler.report(vault, [0, 1], 1ms) else panic("it reached a new branch")
+  vault = add_seeded(edit scheduler, 10)
+  grant = take_work(edit scheduler)
+  :kept(kept) = scheduler.report(vault, [1, 2], 100us) else panic("it reached a new branch")
   expect kept.dropped == [grant.input]
   scheduler.settle(grant.id, 4)
-  expect scheduler.budget.available == 96 and scheduler.take_work().input == kept.input
+  expect scheduler.budget.available == 96 and take_work(edit scheduler).input == kept.input
 }
 
 test "an input that gets a little faster during each of its grants doesn't keep its turn" {
   var scheduler = engagement(1000)
-  vault = scheduler.add_seeded(10)
-  _ = scheduler.report(vault, [1], 1ms)
+  vault = add_seeded(edit scheduler, 10, 1ms, seeds: [[1], [2]])
   steady = InputId(2)
   var steady_turns = 0
   for turn in 1..=4 {
-    grant = scheduler.take_work()
+    grant = take_work(edit scheduler)
     if grant.input == steady {
       steady_turns += 1
-      _ = scheduler.report(vault, [1], 1ms)
+      _ = scheduler.report(vault, [2], 1ms)
     } else {
-      _ = scheduler.report(vault, [0], (1000 - turn) * 1us)
+      _ = scheduler.report(vault, [1], (1000 - turn) * 1us)
     }
 
     scheduler.settle(grant.id, grant.trials)
@@ -252,8 +246,8 @@ test "an input that gets a little faster during each of its grants doesn't keep 
 
 test "a paused target gets nothing, and its minimum again as soon as it's unpaused" {
   var scheduler = engagement(1000, bonus_per_round: 10)
-  _ = scheduler.add_seeded(2)
-  paused = scheduler.add_seeded(3)
+  _ = add_seeded(edit scheduler, 2)
+  paused = add_seeded(edit scheduler, 3)
   scheduler.set_paused(paused, true)
   expect scheduler.run(3) == [(0, 2), (0, 10), (0, 2)]
   scheduler.set_paused(paused, false)
@@ -262,8 +256,8 @@ test "a paused target gets nothing, and its minimum again as soon as it's unpaus
 
 test "pausing and unpausing doesn't earn a second minimum in one round" {
   var scheduler = engagement(1000, bonus_per_round: 10)
-  _ = scheduler.add_seeded(2)
-  flapping = scheduler.add_seeded(3)
+  _ = add_seeded(edit scheduler, 2)
+  flapping = add_seeded(edit scheduler, 3)
   _ = scheduler.run(2)
   scheduler.set_paused(flapping, true)
   scheduler.set_paused(flapping, false)
@@ -272,10 +266,10 @@ test "pausing and unpausing doesn't earn a second minimum in one round" {
 
 test "progress shows where the trials are, and which grants are still open" {
   var scheduler = engagement(100)
-  vault = scheduler.add_seeded(50)
-  first = scheduler.take_work()
-  second = scheduler.take_work()
-  third = scheduler.take_work()
+  vault = add_seeded(edit scheduler, 50)
+  first = take_work(edit scheduler)
+  second = take_work(edit scheduler)
+  third = take_work(edit scheduler)
   scheduler.settle(first.id, 4)
   expect scheduler.open_grants() == [second, third]
   expect scheduler.progress() == Progress { round: 1, available: 76, held: 20, spent: 4 }

@@ -3,7 +3,7 @@ import ../budget { Grant, GrantId }
 import ../cover { InputId }
 import ../fuzzsched { Scheduler, Settings }
 import ../target { TargetId }
-import ./helpers { a, b, grant, seeded, with_rare_input }
+import ./helpers { a, add_seeded, b, grant, seeded, with_rare_input }
 
 // What one worker did. `run` has the trials that were run, by target and input.
 data Tally { run: Map<(Int, Int), Int> = Map(), in_a_row: Int = 0 }
@@ -36,9 +36,7 @@ fn Scheduler.finish(edit self, limit: Int, reached: [u64], is_dead: fn(Grant) ->
 
 test "an input that can't run doesn't shut out a seed that has had many trials" {
   var scheduler = Scheduler.new(Settings { budget: 1_000_000, bonus_per_round: 2000 })
-  for _ in 0..each(1, 2) {
-    _ = scheduler.report(scheduler.add_target(1000), [1, 2], 100us)
-  }
+  for _ in 0..each(1, 2) { _ = add_seeded(edit scheduler, 1000, seeds: [[1, 2]]) }
 
   var before = Tally {}
   while before.trials(a, 1) < 100_000 and scheduler.next() is :work(given) {
@@ -52,8 +50,7 @@ test "an input that can't run doesn't shut out a seed that has had many trials" 
 
 test "an input whose first grants come back unused goes on to get its part" {
   var scheduler = Scheduler.new(Settings { budget: 100_000, bonus_per_round: 2000 })
-  _ = scheduler.add_target(1000)
-  for branch in [u64(1), 2] { _ = scheduler.report(a, [branch], 100us) }
+  _ = add_seeded(edit scheduler, 1000, seeds: [[1], [2]])
   var tally = Tally {}, failures = 0
   while scheduler.next() is :work(given) {
     is_dead = Int(given.input) == 2 and failures < 3
@@ -66,7 +63,7 @@ test "an input whose first grants come back unused goes on to get its part" {
 
 test "a target that can't run doesn't hold up the last trials" {
   var scheduler = seeded(Settings { budget: 100_500, bonus_per_round: 100 }, [1000])
-  _ = scheduler.report(scheduler.add_target(10), [1], 1s)
+  _ = add_seeded(edit scheduler, 10, 1s)
   expect scheduler.finish(200, [], given => given.target == b).trials(a, 1) == 100_500
 }
 
@@ -75,18 +72,11 @@ test "with no bonus, a target that can't run doesn't shut out one that has no mi
   expect scheduler.finish(200, [], given => given.target == b).trials(a, 1) == 1000
 }
 
-type Few = Int where 0 <= it <= 2
+type UpToTwo = Int where 0 <= it <= 2
 type Micros = Int where 1 <= it <= 50
 
 // An input whose grants come back unused this many times, or always if that's none.
-data Flaky { failures: Few?, micros: Micros }
-
-// Gives a target a seed, with more trials and reports behind it than any input that follows.
-fn Scheduler.add_veteran(edit self, minimum_share: Size, reports: Int) -> TargetId {
-  target = @add_target(minimum_share)
-  for _ in 0..=reports { _ = @report(target, [0], 1us) }
-  target
-}
+data Flaky { failures: UpToTwo?, micros: Micros }
 
 // Runs some grants in full, and leaves 100 trials to go.
 fn Scheduler.warm_up(edit self, grants: Int) {
@@ -137,12 +127,14 @@ fn small_engagement(bonus_per_round: Size) -> Scheduler {
 test "whatever came before, an input that can run is soon tried" (
   reports: u8,
   grants: u8,
-  seed_failures: Few,
+  seed_failures: UpToTwo,
   inputs: [Flaky; 3],
   restarts: Bool,
 ) {
   var scheduler = small_engagement(20), failures = Map.of_pairs([((0, 1), Int(seed_failures))])
-  target = scheduler.add_veteran(10, reports)
+
+  // The seed has more trials and reports behind it than any input that follows.
+  target = add_seeded(edit scheduler, 10, 1us, seeds: List.filled(1 + Int(reports), [0]))
   scheduler.warm_up(grants)
   scheduler.add_flaky(target, inputs, edit failures)
 
@@ -150,19 +142,19 @@ test "whatever came before, an input that can run is soon tried" (
   expect scheduler.longest_wait(failures, restarts) < 4 * (seed_failures + 1)
 }
 
-data FlakyTarget { minimum_share: Few, inputs: [Flaky; 2] }
+data FlakyTarget { minimum_share: UpToTwo, inputs: [Flaky; 2] }
 
 test "whatever came before, a target that can run is soon tried" (
   grants: u8,
-  bonus: Few,
-  share: Few,
-  seed_failures: Few,
+  bonus: UpToTwo,
+  share: UpToTwo,
+  seed_failures: UpToTwo,
   others: [FlakyTarget; 2],
   restarts: Bool,
 ) {
   var scheduler = small_engagement(20 * bonus)
   var failures = Map.of_pairs([((0, 1), Int(seed_failures))])
-  _ = scheduler.add_veteran(share, reports: 0)
+  _ = add_seeded(edit scheduler, share, 1us, seeds: [[0]])
   scheduler.warm_up(grants)
   for other in others {
     scheduler.add_flaky(scheduler.add_target(other.minimum_share), other.inputs, edit failures)
@@ -176,8 +168,7 @@ test "whatever came before, a target that can run is soon tried" (
 test "a target that can't run doesn't use up the bonus that another would have had" {
   var scheduler = seeded(Settings { budget: 1 << 40, bonus_per_round: 10, max_grant: 5 }, [10, 0])
   scheduler.warm_up(1000)
-  dead = scheduler.add_target(each(0, 5))
-  _ = scheduler.report(dead, [1], 100us)
+  dead = add_seeded(edit scheduler, each(0, 5))
   expect scheduler.finish(2, [], given => given.target == dead).trials(b, 1) >= 50
 }
 
@@ -211,7 +202,7 @@ test "a faster copy of a benched input isn't benched" {
 
 test "a target that can't run is still granted the whole of a large minimum share" {
   var scheduler = seeded(Settings { budget: 2000, bonus_per_round: 0, max_grant: 100 }, [100])
-  _ = scheduler.report(scheduler.add_target(1000), [1], 1s)
+  _ = add_seeded(edit scheduler, 1000, 1s)
   expect scheduler.next() == :work(grant(1, a, 100))
   scheduler.settle(GrantId(1), 100)
   for id in 2..=1001 {

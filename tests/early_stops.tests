@@ -1,7 +1,7 @@
 // Runs engagements whose workers stop at a discovery, and hand back the rest of the grant.
 import ../budget { GrantId }
 import ../fuzzsched { Scheduler, Settings }
-import ./helpers { a, b, grant, seeded, without_bonus }
+import ./helpers { a, b, grant, seeded, take_work, without_bonus }
 
 // How a harness runs its grants, oldest first.
 data Harness {
@@ -90,7 +90,7 @@ test "the rest of a share is only owed again if the discovery is reported before
 
   turns = if is_in_time { [(b, 50), (a, 40), (a, 50)] } else { [(b, 50), (a, 50), (b, 50)] }
   for (target, trials) in turns {
-    :work(given) = scheduler.next() else panic("there should be work")
+    given = take_work(edit scheduler)
     expect given.target == target and given.trials == trials
     scheduler.settle(given.id, given.trials)
   }

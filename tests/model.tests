@@ -6,6 +6,7 @@ import ../corpus { Kept, Verdict }
 import ../cover { InputId }
 import ../fuzzsched { Next, Progress, Scheduler, Settings }
 import ../target { TargetId }
+import ./helpers { Few }
 
 data ModelInput {
   id: Int,
@@ -253,9 +254,6 @@ fn Model.set_budget(edit self, total: Int) -> Bool {
 fn Model.open_grants(self) -> List<Grant> {
   @history.filter(given => given.used is none).map(given => given.grant)
 }
-
-// With so few values, steps often meet the same targets, branches and ties.
-type Few = Int where 0 <= it <= 7
 
 // A step's numbers pick among the targets or the open grants that there are at the time.
 type Step =

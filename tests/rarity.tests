@@ -1,7 +1,7 @@
 // Shares one target's trials among its inputs, with the workers reporting what each trial reached.
 import ../budget { GrantId }
 import ../fuzzsched { Scheduler, Settings }
-import ./helpers { a, grant, with_rare_input }
+import ./helpers { a, add_seeded, grant, with_rare_input }
 
 // Runs the engagement to its end, and returns the trials that each input ran, by its id. `reached`
 // is given that id, and the trials that have been run on all inputs.
@@ -20,27 +20,21 @@ fn Scheduler.run_reporting(edit self, reached: fn(Int, Int) -> List<u64>) -> Map
   run
 }
 
-fn with_reports(settings: Settings, minimum_share: Size, reports: [List<u64>]) -> Scheduler {
-  var scheduler = Scheduler.new(settings)
-  _ = scheduler.add_target(minimum_share)
-  for branches in reports { _ = scheduler.report(a, branches, 100us) }
-  scheduler
-}
-
 test "a branch that's never reached again doesn't starve the other input" {
   settings = Settings { budget: 100_000, bonus_per_round: 2000 }
-  var scheduler = with_reports(settings, 1000, [[1, 9], [1, 2]])
+  var scheduler = Scheduler.new(settings)
+  _ = add_seeded(edit scheduler, 1000, seeds: [[1, 9], [1, 2]])
   run = scheduler.run_reporting((input, _) => if input == 1 { [1] } else { [1, 2] })
   expect run[1] >= 10_000 and run[2] >= 10_000
 }
 
-type Few = Int where 1 <= it <= 3
+type OneToThree = Int where 1 <= it <= 3
 type Small = Int where 1 <= it <= 20
 
 // The start-up branches are reached by the first seed, and by the first `start_up - 1` trials.
 test "whichever branches stop being reached, each input gets a real part of the trials" (
-  siblings: Few,
-  one_offs: Few,
+  siblings: OneToThree,
+  one_offs: OneToThree,
   start_up: Small,
   max_grant: Small,
   are_siblings_common: Bool,
@@ -48,7 +42,8 @@ test "whichever branches stop being reached, each input gets a real part of the 
   own = List.filled_by(siblings, at => u64(2 + at))
   first = [u64(1)] + List.filled_by(one_offs, at => u64(100 + at))
   settings = Settings { budget: 2000, bonus_per_round: 50, max_grant }
-  var scheduler = with_reports(settings, 10, [first] + own.map(branch => [1, branch]))
+  var scheduler = Scheduler.new(settings)
+  _ = add_seeded(edit scheduler, 10, seeds: [first] + own.map(branch => [1, branch]))
   run = scheduler.run_reporting((input, trial) => {
     if trial < start_up { return first }
     if are_siblings_common { [u64(1)] + own } else { [1, u64(input)] }
@@ -61,7 +56,8 @@ test "whichever branches stop being reached, each input gets a real part of the 
 test "a branch that's ten times as rare earns ten times the time, as the trials are reported" {
   (period, max_grant) = each((10, 1000), (10, 10), (100, 1000))
   settings = Settings { budget: 110_000, bonus_per_round: 2000, max_grant }
-  var scheduler = with_reports(settings, 1000, [[0, 1], [0, 2]])
+  var scheduler = Scheduler.new(settings)
+  _ = add_seeded(edit scheduler, 1000, seeds: [[0, 1], [0, 2]])
   run = scheduler.run_reporting((_, trial) => {
     if trial % (10 * period) == 1 { [0, 2] } else if trial % period == 0 { [0, 1] } else { [0] }
   })
@@ -71,7 +67,8 @@ test "a branch that's ten times as rare earns ten times the time, as the trials 
 
 test "reports from outside an input's grants don't make its branch less rare" {
   reports = List.filled(10, List.filled(1, u64(1))) + [[2]]
-  var scheduler = with_reports(Settings { budget: 110_000, bonus_per_round: 2000 }, 1000, reports)
+  var scheduler = Scheduler.new(Settings { budget: 110_000, bonus_per_round: 2000 })
+  _ = add_seeded(edit scheduler, 1000, seeds: reports)
   between_grants = each(0, 50)
   var rarer = 0
   while scheduler.next() is :work(given) {

@@ -3,15 +3,10 @@ import ../budget { Grant, GrantId }
 import ../corpus { Kept }
 import ../cover { InputId }
 import ../fuzzsched { Scheduler, Settings }
-import ./helpers { a, b, grant, round_one, seeded, two_targets }
+import ./helpers { Few, a, b, grant, round_one, seeded, take_work, two_targets }
 
 fn one_grant_budget() -> Scheduler {
   seeded(Settings { budget: 100, bonus_per_round: 0, max_grant: 100 }, [100])
-}
-
-fn Scheduler.take_work(edit self) -> Grant {
-  :work(given) = @next() else panic("there should be work")
-  given
 }
 
 // Returns a scheduler that has just been saved with a grant open, and the save.
@@ -90,7 +85,7 @@ test "an allowance is cut to the trials that are available" {
 test "a crash costs the allowance, or the trials that are known to have run" {
   var lost = two_targets()
   save = lost.save(130)
-  for _ in 0..3 { _ = lost.take_work() }
+  for _ in 0..3 { _ = take_work(edit lost) }
 
   var scheduler = Scheduler.resume(save, none)
   expect scheduler.progress() == round_one(870, 0, 130)
@@ -111,7 +106,7 @@ test "a crash costs the allowance, or the trials that are known to have run" {
 test "the ids of lost grants aren't given again, even if none of them was run" {
   var scheduler = seeded(Settings { budget: 10, bonus_per_round: 0, max_grant: 1 }, [1])
   save = scheduler.save(5)
-  for _ in 0..5 { scheduler.settle(scheduler.take_work().id, 0) }
+  for _ in 0..5 { scheduler.settle(take_work(edit scheduler).id, 0) }
 
   scheduler = Scheduler.resume(save, 0)
   _ = scheduler.save(5)
@@ -178,8 +173,6 @@ test "a worker is only told to save if there's work, and no round begins until t
   for id in 1..=2 { scheduler.settle(GrantId(id), 10) }
   expect scheduler.next() == :finished
 }
-
-type Few = Int where 0 <= it <= 7
 
 // A number picks among the grants that workers hold, or says how many trials.
 type Event =
