@@ -1,19 +1,14 @@
-import ./tests/helpers { add_seeded, take_work }
+import ./tests/helpers { add_seeded, run, take_work }
 
 fn engagement(budget: Trials, bonus_per_round: Trials = 0, max_grant: GrantSize = 10) -> Scheduler {
   Scheduler.new(Settings { budget, bonus_per_round, max_grant })
 }
 
-// Runs some grants in full, and returns the target and the trials of each.
-fn Scheduler.run(edit self, grants: Int) -> List<(Int, Int)> {
-  var given = List<(Int, Int)>()
-  for _ in 0..grants {
-    grant = take_work(edit self)
-    @settle(grant.id, grant.trials)
-    given.push((Int(grant.target), grant.trials))
-  }
-
-  given
+// Runs this many grants in full, and returns the target and the trials of each.
+fn Scheduler.turns(edit self, count: Int) -> List<(Int, Int)> {
+  given = run(edit self, count).grants
+  expect given.size == count
+  given.map(each => (Int(each.target), each.trials))
 }
 
 test "each target has its own branches" {
@@ -44,7 +39,7 @@ test "there's no work until a target has an input that reaches something" {
   _ = scheduler.report(vault, [], 1ms)
   expect scheduler.next() == :no_active_target
   _ = scheduler.report(vault, [1], 1ms)
-  expect scheduler.run(1) == [(0, 5)]
+  expect scheduler.turns(1) == [(0, 5)]
 }
 
 test "a worker waits while others hold the last trials, and gets those that they hand back" {
@@ -53,7 +48,7 @@ test "a worker waits while others hold the last trials, and gets those that they
   first = take_work(edit scheduler)
   expect scheduler.next() == :wait
   scheduler.settle(first.id, 7)
-  expect scheduler.run(1) == [(0, 3)]
+  expect scheduler.turns(1) == [(0, 3)]
   expect scheduler.next() == :finished
 }
 
@@ -61,9 +56,9 @@ test "a round gives out the minimum shares in turn, and then its bonus" {
   var scheduler = engagement(1000, bonus_per_round: 12)
   _ = add_seeded(edit scheduler, 25)
   _ = add_seeded(edit scheduler, 4)
-  expect scheduler.run(6) == [(0, 10), (1, 4), (0, 10), (0, 5), (1, 10), (1, 2)]
+  expect scheduler.turns(6) == [(0, 10), (1, 4), (0, 10), (0, 5), (1, 10), (1, 2)]
   expect scheduler.round == 1
-  expect scheduler.run(1) == [(0, 10)] and scheduler.round == 2
+  expect scheduler.turns(1) == [(0, 10)] and scheduler.round == 2
 }
 
 test "a target that stays stalled gets its minimum in every round, and no more" {
@@ -71,9 +66,9 @@ test "a target that stays stalled gets its minimum in every round, and no more" 
   busy = add_seeded(edit scheduler, 2)
   _ = add_seeded(edit scheduler, 3)
   for round in 1..=500 {
-    expect scheduler.run(2) == [(0, 2), (1, 3)]
+    expect scheduler.turns(2) == [(0, 2), (1, 3)]
     _ = scheduler.report(busy, [u64(1 + round)], 100us)
-    expect scheduler.run(1) == [(0, 10)] and scheduler.round == round
+    expect scheduler.turns(1) == [(0, 10)] and scheduler.round == round
   }
 }
 
@@ -81,11 +76,11 @@ test "a new branch brings the bonus back to a stalled target, but a faster input
   var scheduler = engagement(1000, bonus_per_round: 100)
   _ = add_seeded(edit scheduler, 1)
   stalled = add_seeded(edit scheduler, 50)
-  _ = scheduler.run(6)
+  _ = scheduler.turns(6)
   expect scheduler.report(stalled, [1], 5us) is :kept(_)
-  expect scheduler.run(1) == [(0, 10)]
+  expect scheduler.turns(1) == [(0, 10)]
   _ = scheduler.report(stalled, [1, 2], 100us)
-  expect scheduler.run(1) == [(1, 10)]
+  expect scheduler.turns(1) == [(1, 10)]
 }
 
 test "workers that ask at the same time are spread over equal targets" {
@@ -100,9 +95,9 @@ test "workers that ask at the same time are spread over equal targets" {
 test "a target that joins during a round gets its minimum in that round" {
   var scheduler = engagement(1000, bonus_per_round: 20)
   _ = add_seeded(edit scheduler, 5)
-  _ = scheduler.run(2)
+  _ = scheduler.turns(2)
   _ = add_seeded(edit scheduler, 7)
-  expect scheduler.run(1) == [(1, 7)] and scheduler.round == 1
+  expect scheduler.turns(1) == [(1, 7)] and scheduler.round == 1
 }
 
 test "the rest of a share is only owed again if some of it ran, and there was a discovery" {
@@ -123,7 +118,7 @@ test "a target whose grants always come back unused doesn't hold up the others" 
     grant = take_work(edit scheduler)
     expect grant.target == broken
     scheduler.settle(grant.id, 0)
-    expect scheduler.run(1) == [(1, 5)]
+    expect scheduler.turns(1) == [(1, 5)]
   }
 }
 
@@ -131,11 +126,11 @@ test "a target whose grants always come back unused doesn't keep the bonus or th
   var scheduler = engagement(57, bonus_per_round: 20)
   broken = add_seeded(edit scheduler, 5)
   _ = add_seeded(edit scheduler, 5)
-  var grants = 0
-  while grants < 100 and scheduler.next() is :work(grant) {
-    scheduler.settle(grant.id, if grant.target == broken { 0 } else { grant.trials })
-    grants += 1
-  }
+  _ = run(edit scheduler, 100, (edit _, given) => if given.target == broken {
+    0
+  } else {
+    given.trials
+  })
 
   expect scheduler.next() == :finished
 }
@@ -163,12 +158,9 @@ test "an engagement finishes if any input can run" (
     _ = add_seeded(edit scheduler, sketch.minimum_share, seeds: [[1], [2]])
   }
 
-  var grants = 0
-  while grants < 5000 and scheduler.next() is :work(grant) {
-    most = sketches[Int(grant.target)].runs[Int(grant.input) - 1]
-    scheduler.settle(grant.id, min(grant.trials, most))
-    grants += 1
-  }
+  _ = run(edit scheduler, 5000, (edit _, given) => {
+    min(given.trials, sketches[Int(given.target)].runs[Int(given.input) - 1])
+  })
 
   can_run = sketches.any(sketch => sketch.runs.any(most => most > 0))
   expect scheduler.progress().spent == if can_run { budget } else { 0 }
@@ -194,7 +186,7 @@ test "trials that are too few for another round lengthen the last one" {
   var scheduler = engagement(17)
   _ = add_seeded(edit scheduler, 6)
   _ = add_seeded(edit scheduler, 4)
-  expect scheduler.run(3) == [(0, 6), (1, 4), (1, 7)]
+  expect scheduler.turns(3) == [(0, 6), (1, 4), (1, 7)]
   expect scheduler.round == 1 and scheduler.next() == :finished
 }
 
@@ -202,7 +194,7 @@ test "the budget wins when it can't pay for the first round" {
   var scheduler = engagement(25)
   _ = add_seeded(edit scheduler, Int.max_value())
   _ = add_seeded(edit scheduler, Int.max_value())
-  expect scheduler.run(3) == [(0, 10), (1, 10), (0, 5)]
+  expect scheduler.turns(3) == [(0, 10), (1, 10), (0, 5)]
   expect scheduler.next() == :finished
 }
 
@@ -211,7 +203,7 @@ test "a slow input is handed out in smaller grants" {
   _ = add_seeded(edit scheduler, 50, 300ms)
   _ = add_seeded(edit scheduler, 50, 1h)
   _ = add_seeded(edit scheduler, 50, 0s)
-  expect scheduler.run(3) == [(0, 3), (1, 1), (2, 10)]
+  expect scheduler.turns(3) == [(0, 3), (1, 1), (2, 10)]
 }
 
 test "a grant can be settled after its input has been dropped" {
@@ -249,19 +241,19 @@ test "a paused target gets nothing, and its minimum again as soon as it's unpaus
   _ = add_seeded(edit scheduler, 2)
   paused = add_seeded(edit scheduler, 3)
   scheduler.set_paused(paused, true)
-  expect scheduler.run(3) == [(0, 2), (0, 10), (0, 2)]
+  expect scheduler.turns(3) == [(0, 2), (0, 10), (0, 2)]
   scheduler.set_paused(paused, false)
-  expect scheduler.run(1) == [(1, 3)] and scheduler.progress().round == 2
+  expect scheduler.turns(1) == [(1, 3)] and scheduler.progress().round == 2
 }
 
 test "pausing and unpausing doesn't earn a second minimum in one round" {
   var scheduler = engagement(1000, bonus_per_round: 10)
   _ = add_seeded(edit scheduler, 2)
   flapping = add_seeded(edit scheduler, 3)
-  _ = scheduler.run(2)
+  _ = scheduler.turns(2)
   scheduler.set_paused(flapping, true)
   scheduler.set_paused(flapping, false)
-  expect scheduler.run(1) == [(0, 10)]
+  expect scheduler.turns(1) == [(0, 10)]
 }
 
 test "progress shows where the trials are, and which grants are still open" {

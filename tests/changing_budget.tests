@@ -1,19 +1,7 @@
 // Changes the budget of engagements that are under way, through the calls that a harness has.
-import ../budget { Grant, GrantId }
+import ../budget { GrantId }
 import ../fuzzsched { Progress, Scheduler }
-import ./helpers { a, b, grant, round_one, two_targets }
-
-// Takes grants, settling each in full at once, until the engagement has finished.
-fn Scheduler.run_on(edit self) -> List<Grant> {
-  var given = List<Grant>()
-  while @next() is :work(taken) {
-    @settle(taken.id, taken.trials)
-    given.push(taken)
-  }
-
-  expect @next() == :finished
-  given
-}
+import ./helpers { a, b, finish, grant, round_one, two_targets }
 
 fn Scheduler.take_both_shares(edit self) {
   expect @next() == :work(grant(1, a, 50))
@@ -22,11 +10,11 @@ fn Scheduler.take_both_shares(edit self) {
 
 test "a top-up after the end" {
   var scheduler = two_targets()
-  expect scheduler.run_on().size == 13 and scheduler.progress().round == 3
+  expect finish(edit scheduler).grants.size == 13 and scheduler.progress().round == 3
 
   scheduler.set_budget(1500)
   expect scheduler.progress() == Progress { round: 3, available: 500, held: 0, spent: 1000 }
-  expect scheduler.run_on() == [
+  expect finish(edit scheduler).grants == [
     grant(14, b, 100),
     grant(15, a, 100),
     grant(16, a, 50),
@@ -45,7 +33,7 @@ test "a cut" {
 
   scheduler.set_budget(250)
   expect scheduler.progress() == round_one(150, 0, 100)
-  expect scheduler.run_on() == [grant(3, a, 100), grant(4, b, 50)]
+  expect finish(edit scheduler).grants == [grant(3, a, 100), grant(4, b, 50)]
   expect scheduler.progress().spent == 250
 }
 
@@ -63,16 +51,16 @@ test "waiting workers get work" {
 
 test "a short share is made up" {
   var scheduler = two_targets(70)
-  expect scheduler.run_on() == [grant(1, a, 50), grant(2, b, 20)]
+  expect finish(edit scheduler).grants == [grant(1, a, 50), grant(2, b, 20)]
 
   scheduler.set_budget(200)
-  expect scheduler.run_on() == [grant(3, b, 30), grant(4, a, 100)]
+  expect finish(edit scheduler).grants == [grant(3, b, 30), grant(4, a, 100)]
   expect scheduler.progress().round == 1
 }
 
 test "a lengthened last round ends" {
   var scheduler = two_targets(450)
-  expect scheduler.run_on().size == 6 and scheduler.progress().round == 1
+  expect finish(edit scheduler).grants.size == 6 and scheduler.progress().round == 1
 
   scheduler.set_budget(1000)
   expect scheduler.next() == :work(grant(7, a, 50))

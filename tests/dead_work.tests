@@ -3,60 +3,47 @@ import ../budget { Grant, GrantId }
 import ../cover { InputId }
 import ../fuzzsched { Scheduler, Settings }
 import ../target { TargetId }
-import ./helpers { a, add_seeded, b, grant, seeded, with_rare_input }
+import ../usage { Trials }
+import ./helpers { Tally, a, add_seeded, b, finish, grant, run, seeded, with_rare_input }
 
-// What one worker did. `run` has the trials that were run, by target and input.
-data Tally { run: Map<(Int, Int), Int> = Map(), in_a_row: Int = 0 }
-
-fn Tally.trials(self, target: TargetId, input: Int) -> Int { @run.get((Int(target), input)) else 0 }
-
-// Settles one grant, and reports each trial that's run as reaching some branches, if any are given.
-fn Tally.work(edit self, edit scheduler: Scheduler, given: Grant, is_dead: Bool, reached: [u64]) {
-  used = if is_dead { 0 } else { given.trials }
-  if not reached.is_empty() {
-    for _ in 0..used { _ = scheduler.report(given.target, reached, 100us) }
-  }
-
-  scheduler.settle(given.id, used)
-  @run.get_or_insert((Int(given.target), Int(given.input)), 0) += used
-  @in_a_row = if is_dead { @in_a_row + 1 } else { 0 }
+// Runs a grant in full, and reports each trial as reaching the seed's branches.
+fn repeat_seed(edit scheduler: Scheduler, given: Grant) -> Trials {
+  for _ in 0..given.trials { _ = scheduler.report(given.target, [1, 2], 100us) }
+  given.trials
 }
 
-// Runs the engagement to its end, with no more than `limit` dead grants in a row.
-fn Scheduler.finish(edit self, limit: Int, reached: [u64], is_dead: fn(Grant) -> Bool) -> Tally {
-  var tally = Tally {}
-  while @next() is :work(given) {
-    tally.work(edit self, given, is_dead(given), reached)
-    expect tally.in_a_row <= limit
-  }
-
-  expect @next() == :finished
-  tally
+// Runs the engagement to its end, in full, except that one target's grants come back unused.
+fn Scheduler.finish_without(edit self, dead: TargetId) -> Tally {
+  finish(edit self, (edit _, given) => if given.target == dead { 0 } else { given.trials })
 }
 
 test "an input that can't run doesn't shut out a seed that has had many trials" {
   var scheduler = Scheduler.new(Settings { budget: 1_000_000, bonus_per_round: 2000 })
   for _ in 0..each(1, 2) { _ = add_seeded(edit scheduler, 1000, seeds: [[1, 2]]) }
-
   var before = Tally {}
-  while before.trials(a, 1) < 100_000 and scheduler.next() is :work(given) {
-    before.work(edit scheduler, given, is_dead: false, reached: [1, 2])
-  }
+  while before.trials(a, 1) < 100_000 and before.take_turn(edit scheduler, repeat_seed) {}
 
   :kept(dead) = scheduler.report(a, [1, 3], 100us) else panic("it reached a new branch")
-  after = scheduler.finish(10, [1, 2], given => given.target == a and given.input == dead.input)
-  expect after.trials(a, 1) >= 100_000
+  after = finish(edit scheduler, (edit running, given) => {
+    if given.target == a and given.input == dead.input {
+      0
+    } else {
+      repeat_seed(edit running, given)
+    }
+  })
+
+  expect after.longest_wait <= 10 and after.trials(a, 1) >= 100_000
 }
 
 test "an input whose first grants come back unused goes on to get its part" {
   var scheduler = Scheduler.new(Settings { budget: 100_000, bonus_per_round: 2000 })
   _ = add_seeded(edit scheduler, 1000, seeds: [[1], [2]])
-  var tally = Tally {}, failures = 0
-  while scheduler.next() is :work(given) {
+  var failures = 0
+  tally = finish(edit scheduler, (edit _, given) => {
     is_dead = Int(given.input) == 2 and failures < 3
     failures += Int(is_dead)
-    tally.work(edit scheduler, given, is_dead, reached: [])
-  }
+    if is_dead { 0 } else { given.trials }
+  })
 
   expect failures == 3 and tally.trials(a, 1) >= 40_000 and tally.trials(a, 2) >= 40_000
 }
@@ -64,12 +51,14 @@ test "an input whose first grants come back unused goes on to get its part" {
 test "a target that can't run doesn't hold up the last trials" {
   var scheduler = seeded(Settings { budget: 100_500, bonus_per_round: 100 }, [1000])
   _ = add_seeded(edit scheduler, 10, 1s)
-  expect scheduler.finish(200, [], given => given.target == b).trials(a, 1) == 100_500
+  tally = scheduler.finish_without(b)
+  expect tally.longest_wait <= 200 and tally.trials(a, 1) == 100_500
 }
 
 test "with no bonus, a target that can't run doesn't shut out one that has no minimum share" {
   var scheduler = seeded(Settings { budget: 1000, bonus_per_round: 0 }, [0, 50])
-  expect scheduler.finish(200, [], given => given.target == b).trials(a, 1) == 1000
+  tally = scheduler.finish_without(b)
+  expect tally.longest_wait <= 200 and tally.trials(a, 1) == 1000
 }
 
 type UpToTwo = Int where 0 <= it <= 2
@@ -80,32 +69,31 @@ data Flaky { failures: UpToTwo?, micros: Micros }
 
 // Runs some grants in full, and leaves 100 trials to go.
 fn Scheduler.warm_up(edit self, grants: Int) {
-  for _ in 0..grants {
-    if @next() is :work(given) { @settle(given.id, given.trials) }
-  }
-
+  _ = run(edit self, grants)
   @set_budget(@progress().spent + 100)
 }
 
 // Returns the most grants in a row that came back unused. `failures` has those that are still to
 // come, by target and input. It's stopped and resumed before each grant, if `restarts` is true.
 fn Scheduler.longest_wait(edit self, take failures: Map<(Int, Int), Int>, restarts: Bool) -> Int {
-  var tally = Tally {}, longest = 0
-  while longest < 1000 {
+  var tally = Tally {}
+  while tally.longest_wait < 1000 {
     if restarts {
       self = Scheduler.resume(@save(0), none)
       _ = @save(100)
     }
 
-    :work(given) = @next() else break
-    edit left = failures.get_or_insert((Int(given.target), Int(given.input)), 0)
-    tally.work(edit self, given, is_dead: left > 0, reached: [])
-    left -= 1
-    longest = max(longest, tally.in_a_row)
+    had_work = tally.take_turn(edit self, (edit _, given) => {
+      edit left = failures.get_or_insert((Int(given.target), Int(given.input)), 0)
+      left -= 1
+      if left >= 0 { 0 } else { given.trials }
+    })
+
+    if not had_work { break }
   }
 
-  expect longest == 1000 or @next() == :finished
-  longest
+  expect tally.longest_wait == 1000 or @next() == :finished
+  tally.longest_wait
 }
 
 fn Scheduler.add_flaky(
@@ -169,20 +157,17 @@ test "a target that can't run doesn't use up the bonus that another would have h
   var scheduler = seeded(Settings { budget: 1 << 40, bonus_per_round: 10, max_grant: 5 }, [10, 0])
   scheduler.warm_up(1000)
   dead = add_seeded(edit scheduler, each(0, 5))
-  expect scheduler.finish(2, [], given => given.target == dead).trials(b, 1) >= 50
+  tally = scheduler.finish_without(dead)
+  expect tally.longest_wait <= 2 and tally.trials(b, 1) >= 50
 }
 
 test "if nothing can run, the rounds go on, and everything is tried again" {
   var scheduler = seeded(Settings { budget: 1000, bonus_per_round: each(0, 20) }, [5, 0])
   _ = scheduler.report(a, [2], 1s)
   for _ in 0..3 {
-    var tally = Tally {}
     round = scheduler.progress().round
-    for _ in 0..20 {
-      :work(given) = scheduler.next() else panic("there should be work")
-      tally.work(edit scheduler, given, is_dead: true, reached: [])
-    }
-
+    tally = run(edit scheduler, 20, (edit _, _) => 0)
+    expect tally.grants.size == 20
     expect tally.run.size == 3 and scheduler.progress().round > round
   }
 }

@@ -1,31 +1,28 @@
 // Shares one target's trials among its inputs, with the workers reporting what each trial reached.
 import ../budget { GrantId }
 import ../fuzzsched { Scheduler, Settings }
-import ./helpers { a, add_seeded, grant, with_rare_input }
+import ./helpers { Tally, a, add_seeded, finish, grant, with_rare_input }
 
-// Runs the engagement to its end, and returns the trials that each input ran, by its id. `reached`
-// is given that id, and the trials that have been run on all inputs.
-fn Scheduler.run_reporting(edit self, reached: fn(Int, Int) -> List<u64>) -> Map<Int, Int> {
-  var run = Map<Int, Int>(), total = 0
-  while @next() is :work(given) {
+// Runs the engagement to its end, and reports every trial. `reached` is given the input's id, and
+// the trials that have been run on all inputs.
+fn Scheduler.finish_reporting(edit self, reached: fn(Int, Int) -> List<u64>) -> Tally {
+  var total = 0
+  finish(edit self, (edit scheduler, given) => {
     for _ in 0..given.trials {
       total += 1
-      expect @report(a, reached(Int(given.input), total), 100us) == :redundant
+      expect scheduler.report(a, reached(Int(given.input), total), 100us) == :redundant
     }
 
-    run.get_or_insert(Int(given.input), 0) += given.trials
-    @settle(given.id, given.trials)
-  }
-
-  run
+    given.trials
+  })
 }
 
 test "a branch that's never reached again doesn't starve the other input" {
   settings = Settings { budget: 100_000, bonus_per_round: 2000 }
   var scheduler = Scheduler.new(settings)
   _ = add_seeded(edit scheduler, 1000, seeds: [[1, 9], [1, 2]])
-  run = scheduler.run_reporting((input, _) => if input == 1 { [1] } else { [1, 2] })
-  expect run[1] >= 10_000 and run[2] >= 10_000
+  tally = scheduler.finish_reporting((input, _) => if input == 1 { [1] } else { [1, 2] })
+  expect tally.trials(a, 1) >= 10_000 and tally.trials(a, 2) >= 10_000
 }
 
 type OneToThree = Int where 1 <= it <= 3
@@ -44,13 +41,13 @@ test "whichever branches stop being reached, each input gets a real part of the 
   settings = Settings { budget: 2000, bonus_per_round: 50, max_grant }
   var scheduler = Scheduler.new(settings)
   _ = add_seeded(edit scheduler, 10, seeds: [first] + own.map(branch => [1, branch]))
-  run = scheduler.run_reporting((input, trial) => {
+  tally = scheduler.finish_reporting((input, trial) => {
     if trial < start_up { return first }
     if are_siblings_common { [u64(1)] + own } else { [1, u64(input)] }
   })
 
   inputs = siblings + 1
-  for input in 1..=inputs { expect run[input] >= 2000 / inputs / 4 }
+  for input in 1..=inputs { expect tally.trials(a, input) >= 2000 / inputs / 4 }
 }
 
 test "a branch that's ten times as rare earns ten times the time, as the trials are reported" {
@@ -58,11 +55,11 @@ test "a branch that's ten times as rare earns ten times the time, as the trials 
   settings = Settings { budget: 110_000, bonus_per_round: 2000, max_grant }
   var scheduler = Scheduler.new(settings)
   _ = add_seeded(edit scheduler, 1000, seeds: [[0, 1], [0, 2]])
-  run = scheduler.run_reporting((_, trial) => {
+  tally = scheduler.finish_reporting((_, trial) => {
     if trial % (10 * period) == 1 { [0, 2] } else if trial % period == 0 { [0, 1] } else { [0] }
   })
 
-  expect 9 * run[1] <= run[2] <= 11 * run[1]
+  expect 9 * tally.trials(a, 1) <= tally.trials(a, 2) <= 11 * tally.trials(a, 1)
 }
 
 test "reports from outside an input's grants don't make its branch less rare" {

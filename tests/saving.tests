@@ -3,7 +3,7 @@ import ../budget { Grant, GrantId }
 import ../corpus { Kept }
 import ../cover { InputId }
 import ../fuzzsched { Scheduler, Settings }
-import ./helpers { Few, a, b, grant, round_one, seeded, take_work, two_targets }
+import ./helpers { Few, a, b, grant, round_one, run, seeded, take_work, two_targets }
 
 fn one_grant_budget() -> Scheduler {
   seeded(Settings { budget: 100, bonus_per_round: 0, max_grant: 100 }, [100])
