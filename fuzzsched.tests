@@ -110,78 +110,6 @@ test "the rest of a share is only owed again if some of it ran, and there was a 
   expect take_work(edit scheduler).trials == next_size
 }
 
-test "a target whose grants always come back unused doesn't hold up the others" {
-  var scheduler = engagement(1000)
-  broken = add_seeded(edit scheduler, 5)
-  _ = add_seeded(edit scheduler, 5)
-  for _ in 0..3 {
-    grant = take_work(edit scheduler)
-    expect grant.target == broken
-    scheduler.settle(grant.id, 0)
-    expect scheduler.turns(1) == [(1, 5)]
-  }
-}
-
-test "a target whose grants always come back unused doesn't keep the bonus or the last trials" {
-  var scheduler = engagement(57, bonus_per_round: 20)
-  broken = add_seeded(edit scheduler, 5)
-  _ = add_seeded(edit scheduler, 5)
-  _ = run(edit scheduler, 100, (edit _, given) => if given.target == broken {
-    0
-  } else {
-    given.trials
-  })
-
-  expect scheduler.next() == :finished
-}
-
-test "an input that kills each worker that's given it doesn't keep the others from their turn" {
-  var scheduler = engagement(100)
-  _ = add_seeded(edit scheduler, 10, seeds: [[1], [2]])
-  deadly = take_work(edit scheduler)
-  scheduler.settle(deadly.id, 0)
-  expect take_work(edit scheduler).input != deadly.input
-}
-
-type UpToThree = Int where 0 <= it <= 3
-
-// For each of a target's inputs, `runs` has the most trials that a worker ever gets through.
-data Sketch { minimum_share: UpToThree, runs: [UpToThree; 2] }
-
-test "an engagement finishes if any input can run" (
-  budget: u8,
-  bonus: UpToThree,
-  sketches: [Sketch; 3],
-) {
-  var scheduler = engagement(budget, bonus, max_grant: 3)
-  for sketch in sketches {
-    _ = add_seeded(edit scheduler, sketch.minimum_share, seeds: [[1], [2]])
-  }
-
-  _ = run(edit scheduler, 5000, (edit _, given) => {
-    min(given.trials, sketches[Int(given.target)].runs[Int(given.input) - 1])
-  })
-
-  can_run = sketches.any(sketch => sketch.runs.any(most => most > 0))
-  expect scheduler.progress().spent == if can_run { budget } else { 0 }
-}
-
-test "unused grants that add up to more than the largest Int leave the budget whole" {
-  most = Int.max_value()
-  settings = Settings {
-    budget: most,
-    bonus_per_round: 0,
-    max_grant: most,
-    grant_time: (1 << 60) * 1us,
-  }
-
-  var scheduler = Scheduler.new(settings)
-  vault = add_seeded(edit scheduler, 0, 1us)
-  for _ in 0..10 { scheduler.settle(take_work(edit scheduler).id, 0) }
-  expect scheduler.target_progress(vault).trials_since_discovery == most
-  expect scheduler.progress().available == most
-}
-
 test "trials that are too few for another round lengthen the last one" {
   var scheduler = engagement(17)
   _ = add_seeded(edit scheduler, 6)

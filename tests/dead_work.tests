@@ -4,7 +4,7 @@ import ../cover { InputId }
 import ../fuzzsched { Scheduler, Settings }
 import ../target { TargetId }
 import ../usage { Trials }
-import ./helpers { Tally, a, add_seeded, b, finish, grant, run, seeded, with_rare_input }
+import ./helpers { Tally, a, add_seeded, b, finish, grant, run, seeded, take_work, with_rare_input }
 
 // Runs a grant in full, and reports each trial as reaching the seed's branches.
 fn repeat_seed(edit scheduler: Scheduler, given: Grant) -> Trials {
@@ -15,6 +15,68 @@ fn repeat_seed(edit scheduler: Scheduler, given: Grant) -> Trials {
 // Runs the engagement to its end, in full, except that one target's grants come back unused.
 fn Scheduler.finish_without(edit self, dead: TargetId) -> Tally {
   finish(edit self, (edit _, given) => if given.target == dead { 0 } else { given.trials })
+}
+
+test "a target whose grants always come back unused doesn't hold up the others" {
+  var scheduler = seeded(Settings { budget: 1000, bonus_per_round: 0, max_grant: 10 }, [5, 5])
+  for _ in 0..3 {
+    broken = take_work(edit scheduler)
+    expect broken.target == a
+    scheduler.settle(broken.id, 0)
+    expect run(edit scheduler, 1).grants is [given] and given.target == b and given.trials == 5
+  }
+}
+
+test "a target whose grants always come back unused doesn't keep the bonus or the last trials" {
+  var scheduler = seeded(Settings { budget: 57, bonus_per_round: 20, max_grant: 10 }, [5, 5])
+  expect scheduler.finish_without(a).grants.size <= 100
+}
+
+test "an input that kills each worker that's given it doesn't keep the others from their turn" {
+  var scheduler = Scheduler.new(Settings { budget: 100, bonus_per_round: 0, max_grant: 10 })
+  _ = add_seeded(edit scheduler, 10, seeds: [[1], [2]])
+  deadly = take_work(edit scheduler)
+  scheduler.settle(deadly.id, 0)
+  expect take_work(edit scheduler).input != deadly.input
+}
+
+type UpToThree = Int where 0 <= it <= 3
+
+// For each of a target's inputs, `runs` has the most trials that a worker ever gets through.
+data Sketch { minimum_share: UpToThree, runs: [UpToThree; 2] }
+
+test "an engagement finishes if any input can run" (
+  budget: u8,
+  bonus: UpToThree,
+  sketches: [Sketch; 3],
+) {
+  var scheduler = Scheduler.new(Settings { budget, bonus_per_round: bonus, max_grant: 3 })
+  for sketch in sketches {
+    _ = add_seeded(edit scheduler, sketch.minimum_share, seeds: [[1], [2]])
+  }
+
+  _ = run(edit scheduler, 5000, (edit _, given) => {
+    min(given.trials, sketches[Int(given.target)].runs[Int(given.input) - 1])
+  })
+
+  can_run = sketches.any(sketch => sketch.runs.any(most => most > 0))
+  expect scheduler.progress().spent == if can_run { budget } else { 0 }
+}
+
+test "unused grants that add up to more than the largest Int leave the budget whole" {
+  most = Int.max_value()
+  settings = Settings {
+    budget: most,
+    bonus_per_round: 0,
+    max_grant: most,
+    grant_time: (1 << 60) * 1us,
+  }
+
+  var scheduler = Scheduler.new(settings)
+  vault = add_seeded(edit scheduler, 0, 1us)
+  for _ in 0..10 { scheduler.settle(take_work(edit scheduler).id, 0) }
+  expect scheduler.target_progress(vault).trials_since_discovery == most
+  expect scheduler.progress().available == most
 }
 
 test "an input that can't run doesn't shut out a seed that has had many trials" {
