@@ -14,7 +14,10 @@ fn sample() -> Scheduler {
   scheduler
 }
 
-fn forge(saved: Saved) -> List<u8> { envelope.wrap(envelope.current_version, bytes.encode(saved)) }
+// Makes a save that passes its checksum, whatever its body.
+fn forge_body(body: [u8]) -> List<u8> { envelope.wrap(envelope.current_version, body) }
+
+fn forge(saved: Saved) -> List<u8> { forge_body(bytes.encode(saved)) }
 
 test "a save in the first format is still read" {
   hex = [
@@ -158,13 +161,7 @@ test "a forged save with any byte changed is refused, or gives a scheduler that 
     for byte in 0..256 {
       var changed = copy body
       changed[at] = u8(byte)
-      var scheduler = Scheduler.resume(
-        envelope.wrap(envelope.current_version, changed),
-        none,
-      ) catch :damaged {
-        continue
-      }
-
+      var scheduler = Scheduler.resume(forge_body(changed), none) catch :damaged { continue }
       scheduler.exercise()
       accepted += 1
     }
@@ -177,16 +174,15 @@ test "a forged time that no call could have passed in is refused" {
   body = bytes.encode(sample().saved(0))
   two_ms: List<u8> = [0x19, 0xd0, 0x07]
   with_micros = body.replace(two_ms, concat([[u8(0x1f)], (u64(1) << 60).le_bytes()]))
-  expect Scheduler.resume(envelope.wrap(envelope.current_version, with_micros), none)
-      .favored(TargetId(0))[0].run_time
+  expect Scheduler.resume(forge_body(with_micros), none).favored(TargetId(0))[0].run_time
     == (1 << 60) * 1us
 
   too_long = body.replace(two_ms, concat([[u8(0x1f)], (u64(1) << each(61, 62, 63)).le_bytes()]))
-  expect Scheduler.resume(envelope.wrap(envelope.current_version, too_long), none) fails :damaged
+  expect Scheduler.resume(forge_body(too_long), none) fails :damaged
 }
 
 test "a forged save of any bytes is refused" (body: List<u8>) {
-  expect Scheduler.resume(envelope.wrap(envelope.current_version, body), none) fails :damaged
+  expect Scheduler.resume(forge_body(body), none) fails :damaged
 }
 
 test "a forged count of reports causes a refusal, and no panic" {
