@@ -36,6 +36,13 @@ fn reach(input: &[u8], branches: &mut Vec<u64>) {
     branches.extend([u64::from(input[0]), 256 + u64::from(input[1])]);
 }
 
+/// A contract that finds nothing. Tests run at the same time, so each passes a count of its own.
+fn count_run(runs: &AtomicI64, input: &[u8], branches: &mut Vec<u64>) -> bool {
+    reach(input, branches);
+    runs.fetch_add(1, SeqCst);
+    false
+}
+
 /// Adds a byte to a file for each run. It finds something on its 1,000th, and hangs from its 3,000th.
 #[test]
 #[ignore = "it's the process that the next test kills"]
@@ -82,11 +89,7 @@ fn a_killed_harness_spends_exactly_the_budget_and_still_has_its_finding() {
 
     // This one finds nothing, so the finding can only come from the save.
     static RUNS: AtomicI64 = AtomicI64::new(0);
-    let call: Call = |input, branches| {
-        reach(input, branches);
-        RUNS.fetch_add(1, SeqCst);
-        false
-    };
+    let call: Call = |input, branches| count_run(&RUNS, input, branches);
     let engagement = fuzz_in(&folder, call).unwrap();
 
     let progress = engagement.scheduler.progress().unwrap();
@@ -107,11 +110,7 @@ fn no_work_is_done_under_a_save_that_could_not_be_stored() {
     let folder = scratch("unwritable");
     fs::create_dir_all(folder.join("save.draft")).unwrap();
     static RUNS: AtomicI64 = AtomicI64::new(0);
-    let call: Call = |input, branches| {
-        reach(input, branches);
-        RUNS.fetch_add(1, SeqCst);
-        false
-    };
+    let call: Call = |input, branches| count_run(&RUNS, input, branches);
     assert!(fuzz_in(&folder, call).is_err());
     assert_eq!(RUNS.load(SeqCst), 1, "only the seed is run");
 }

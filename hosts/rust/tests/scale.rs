@@ -76,28 +76,26 @@ fn stop_and_resume(scheduler: &mut Scheduler) -> Scheduler {
     resumed
 }
 
-#[test]
-fn many_inputs_and_open_grants_are_saved_and_resumed() {
+fn with_many_inputs_and_open_grants() -> Scheduler {
     let mut scheduler = Scheduler::new(&Settings::with_defaults(i64::MAX, 10_000)).unwrap();
     let target = scheduler.add_target(100).unwrap();
     for own in 1..=10_000 {
         scheduler.report(target, &[0, own], Micros(100)).unwrap();
         scheduler.next().unwrap();
     }
+    scheduler
+}
 
+#[test]
+fn many_inputs_and_open_grants_are_saved_and_resumed() {
+    let mut scheduler = with_many_inputs_and_open_grants();
     let resumed = stop_and_resume(&mut scheduler);
     assert_eq!(resumed.open_grants().unwrap(), scheduler.open_grants().unwrap());
 }
 
 #[test]
 fn a_large_engagement_is_cut_and_topped_up_and_loses_nothing() {
-    let mut scheduler = Scheduler::new(&Settings::with_defaults(i64::MAX, 10_000)).unwrap();
-    let target = scheduler.add_target(100).unwrap();
-    for own in 1..=10_000 {
-        scheduler.report(target, &[0, own], Micros(100)).unwrap();
-        scheduler.next().unwrap();
-    }
-
+    let mut scheduler = with_many_inputs_and_open_grants();
     let (before, held) = (scheduler.save(0).unwrap(), scheduler.progress().unwrap().held);
     timed("a cut and a top-up", 100_000, || {
         scheduler.set_budget(held).unwrap();
