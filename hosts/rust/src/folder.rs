@@ -30,7 +30,8 @@ impl Folder {
         }
     }
 
-    /// Returns what was stored last, or None if nothing has been.
+    /// Returns what was stored last, or None if there's no file. A link to a missing file counts
+    /// as none.
     pub fn load(&self) -> Result<Option<Vec<u8>>> {
         let file = match fs::read(self.path.join(SAVE)) {
             Err(error) if error.kind() == ErrorKind::NotFound => return Ok(None),

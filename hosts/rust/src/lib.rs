@@ -1,5 +1,5 @@
 //! A small fuzzing harness. It keeps the inputs, the mutation and the threads, and asks the
-//! scheduler what to run.
+//! scheduler what to run. It's only a sample, and README.md lists its limits.
 pub mod contracts;
 pub mod folder;
 mod saving;
@@ -26,7 +26,7 @@ pub struct Target {
     pub saved: HashMap<InputId, Vec<u8>>,
     /// Leaves out the trials of grants that were lost in a crash, or were open at the last save.
     pub trials_run: i64,
-    /// The first input that broke one of the contract's rules.
+    /// The first input that broke one of the contract's rules. One that makes it panic isn't noted.
     pub finding: Option<Vec<u8>>,
 }
 
@@ -48,7 +48,8 @@ impl Engagement {
         Ok(Self { scheduler: Scheduler::new(settings)?, targets: HashMap::new(), saving: None })
     }
 
-    /// Refuses a contract that has the name of an earlier one.
+    /// Refuses a contract that has the name of an earlier one. A target whose seed reaches no
+    /// branch is added, but is never fuzzed.
     pub fn add(&mut self, contract: Contract, minimum_share: i64, seed: &[u8]) -> Result<TargetId> {
         check_names(self.targets.values().map(|each| each.contract).chain([contract]))?;
         let id = self.scheduler.add_target(minimum_share)?;
@@ -58,7 +59,8 @@ impl Engagement {
         Ok(id)
     }
 
-    /// Fuzzes until the budget is spent.
+    /// Fuzzes until the budget is spent, unless no target is active. A worker that fails doesn't
+    /// stop the others, so its error is only returned once they've all ended.
     pub fn fuzz(self, workers: usize) -> Result<Self> {
         let shared = Mutex::new(self);
         std::thread::scope(|scope| {
@@ -76,7 +78,8 @@ impl Engagement {
         let verdict = self.scheduler.report(id, &run.branches, run.time.into())?;
         let target = self.target(id);
 
-        // The scheduler only cares about branches, so a finding is saved whatever it says.
+        // The scheduler only cares about branches, so a target's first finding is recorded whatever
+        // it says. Later ones aren't recorded.
         let is_first_finding = run.broke_a_rule && target.finding.is_none();
         if is_first_finding {
             target.finding = Some(input.to_vec());
@@ -176,7 +179,7 @@ impl Random {
     }
 }
 
-/// Has `cargo test` run the README's example.
+/// Has `cargo test` run the README's examples.
 #[cfg(doctest)]
 #[doc = include_str!("../../../README.md")]
 struct Readme;

@@ -15,9 +15,10 @@ pub(crate) struct Saving {
 }
 
 impl Engagement {
-    /// Carries on from the folder's save, or calls `start` if it has none. From then on, it saves
-    /// there whenever `allowance` trials have been granted. `contracts` are matched by name, so a
-    /// name that's repeated, there or in the save, is refused.
+    /// Carries on from the folder's save, or calls `start` if that's missing, or is a link to a
+    /// missing file. From then on, it saves there whenever `allowance` trials have been granted.
+    /// `contracts` are matched by name, so a name that's repeated, there or in the save, is
+    /// refused.
     pub fn in_folder(
         path: &Path,
         allowance: i64,
