@@ -1,18 +1,37 @@
 # fuzzsched
 
-A library for Rust fuzzing harnesses, which decides which saved inputs deserve more mutation time.
-You report the branches that each input reached and how long it took. It keeps a small set of
-*favored* inputs that covers them all, and hands each free worker an input and a number of trials.
-The bytes, the mutation, the execution and the threads stay with you.
+Fuzzing tests a program by running many altered copies of saved inputs. This library tells a Rust
+fuzzing harness which input each free worker should alter next, and how many times. It prefers
+inputs that reach rare branches, and moves workers away from code where nothing new is being found.
+Your harness keeps the inputs' bytes, the mutation, the execution and the threads.
 
-## Build it, and run the demo
+## The words that it uses
+
+- A *trial* is one run of one altered input. An *engagement* is one whole job, and its *budget* is
+  the most trials that it may run.
+- A *target* is one thing to fuzz, such as a contract. You *report* the branches that a run of it
+  reached, starting with your first inputs, the *seeds*. Reaching a new branch is a *discovery*.
+- A target's *favored* inputs are a small set that reaches every branch reported for it. A target is
+  *active* if it has one, and you haven't paused it.
+- A *grant* gives a worker an input and some trials, which are *held* until you *settle* it. Those
+  that were run are then *spent*, and the rest return to the budget.
+- A *round* grants each active target its *minimum share* of trials, and then hands out a further
+  number, the *bonus*.
+- A target's *stall* is the trials that it has had since its last discovery, including held ones.
+- A *finding* is an input that shows up a bug. Your harness keeps those, and the library doesn't.
+
+## Run it
+
+These commands build the library, and have the sample harness fuzz three toy contracts on four
+threads. They need Stet, and Rust 1.89 or later.
 
 ```sh
 stet release fuzzsched.stet --lib rust -o dist/rust
 cargo run --release --manifest-path hosts/rust/Cargo.toml
 ```
 
-The demo fuzzes three toy contracts on four threads. Its counts vary from run to run.
+The counts vary from run to run. If you add `-- FOLDER`, it saves there as it goes, and the same
+command carries on after a crash.
 
 ```text
 target     trials  branches  favored  finding
@@ -22,13 +41,8 @@ vault       66240        16        1  drain the vault
 100000 trials in 22 rounds
 ```
 
-Add `-- FOLDER` to have it save there as it goes, with its inputs and findings. If it's killed, the
-same command carries on from its last save. It knows each contract by its name, and refuses a name
-that's repeated. It needs Rust 1.89 or later.
-
-## Use it
-
-Add `stet_fuzzsched = { path = "dist/rust" }` to your dependencies. `cargo doc` describes each call.
+To use the library yourself, add `stet_fuzzsched = { path = "dist/rust" }` to your dependencies.
+This program runs a whole engagement, and `cargo doc` describes each call.
 
 ```rust
 use std::{collections::HashMap, time::Duration};
@@ -61,15 +75,48 @@ fn main() -> Result<(), Box<dyn std::error::Error>> {
 }
 ```
 
-[hosts/rust/src/lib.rs](hosts/rust/src/lib.rs) is a whole harness to start from. Like it, keep the
-scheduler and the saved inputs behind one lock, and save findings yourself, whatever `report` says.
-Settle every grant, even a dead worker's, which `open_grants` lists. `set_paused` takes a target out
-of the rounds, and `favored`, `progress` and `target_progress` show how things stand.
+Keep the scheduler and the saved inputs behind one lock. Record each finding, whatever `report` says
+of it. Settle every grant, even a dead worker's, which `open_grants` lists.
 
-## Top it up, or cut it short
+## How it decides
 
-`set_budget(total)` sets a new budget at any time, even with grants open or after the end. The
-number is the total for the whole engagement, counted from its start, and isn't an amount to add.
+- **Keeping inputs.** An input is kept if it reaches a new branch, or can replace a slower favored
+  one. Those that are then unnecessary are dropped, slowest first.
+- **Rounds.** Targets take turns until each has been granted its share, and then each grant of the
+  bonus goes to the least stalled. A new round only begins if the budget can pay every share. The
+  last one can still leave a target short, or with nothing, if the budget was too small, if the
+  target joins or is unpaused late, or after a crash or a lowered budget.
+- **Choosing an input.** A grant is for the favored input with the lowest (trials so far + 1) × run
+  time × reports that reached its rarest branch. So a branch that's ten times as rare earns ten
+  times the time. A tie, between inputs or between targets, goes to the older.
+- **Sizing a grant.** It's as large as the budget and the share or bonus allow, up to `max_grant`
+  (1,000 by default) and the trials that fit in `grant_time` (a second). It's at least one trial.
+- **Misses.** An input's *misses* are its reported trials since its rarest branch was last reached.
+  The branch counts as reached at least once for every four, so start-up code can't stay rare for
+  ever. One hit restores its rarity, so a branch that's reached now and then can still take most of
+  the trials.
+- **Stopping early.** If a target makes a discovery while a grant is open, and some of its trials
+  were run, the rest go back to the share or the bonus that they came from. So report a discovery
+  before you settle. With no discovery, the target loses the rest of that turn.
+- **Work that can't run.** A grant that's settled with 0 costs no budget, but counts in full against
+  its input and its target, and both are *benched*. The input goes after its target's others, until
+  one runs or all have failed. So each input can waste one grant of its target's for every one that
+  runs. The target gets only its share, until any grant runs or every active target has failed.
+  Meanwhile its unused bonus goes to the others, and so does its share if one of them has none.
+- **How long that can take.** With one worker, at most two rounds' shares and two grants for each
+  target can fail in a row before a target is tried. A share is still granted in full, so one of
+  1,000 on a one-second input is 1,000 failed grants in each round. Use `set_paused` on a target
+  that you know is broken.
+
+With 65,900 branches and 1,100 favored inputs, a report of 1,000 branches took 9 to 16 µs, a grant
+13 µs, a save 35 ms and a resume 130 ms. Reports and grants slow down in step with the favored
+inputs, and with 40,000 a grant took 1 ms. [NOTES.md](NOTES.md) has the finer rules.
+
+## Change the budget
+
+`set_budget` sets a new total for the whole engagement, at any time, and nothing that was learned is
+lost. A total below the trials that are spent or held is refused, and the old budget stays in force.
+Workers that were told `Wait` or `Finished` have to ask again.
 
 ```rust
 use stet_fuzzsched::{stet::Micros, Next, Scheduler, Settings};
@@ -96,19 +143,11 @@ fn main() -> Result<(), Box<dyn std::error::Error>> {
 }
 ```
 
-The trials available rise or fall by the difference at once. Nothing that was learned is lost, and
-open grants are settled as usual. A finished engagement carries on in the same round, with any
-shares that were left short and then the rest of its bonus. Workers that were told `Wait` or
-`Finished` have to ask again.
+## Save and resume
 
-A budget below 0 is refused as `Negative`. One below the trials that are spent or held is refused as
-`TooLow`, which gives the lowest that would do. A refusal changes nothing, so the old budget is
-still being granted. To cut into held trials, have their workers stop and settle first.
-
-## Save it, and resume it
-
-`save(allowance)` returns the whole engagement as bytes, at any time, even with grants open.
-`Scheduler::resume` needs only those bytes.
+`save` returns the whole engagement as bytes, at any time. You pass it an *allowance*, from 0 to a
+trillion, which is the most trials that may be granted until the next save. Once that's used up,
+workers get `SaveFirst` in place of a grant. Before the first save, there's no such limit.
 
 ```rust
 use stet_fuzzsched::{stet::Micros, Next, Scheduler, Settings};
@@ -136,176 +175,75 @@ fn main() -> Result<(), Box<dyn std::error::Error>> {
 }
 ```
 
-**The allowance** is the most trials that may be granted until the next save. It's from 0 to a
-trillion, and any other number is refused. It's cut to the trials that are available, and replaces
-any earlier one. Saving changes nothing else. Each grant comes out of the allowance, and is no
-larger than what's left of it. Trials that are handed back return to the budget, but not to the
-allowance. Once it's used up, a worker that would have got a grant gets `SaveFirst`, and nothing
-changes. The other answers come first. An engagement that has never been saved has no such limit.
-A new budget never raises the allowance, but cuts it if fewer trials are then available.
+A resumed engagement differs from the saved one in three ways. The allowance counts as spent, unless
+you pass the number of its trials that were run. Grant ids that could have been given since the save
+are skipped. The allowance is 0 until you save again. So stopping after `save(0)` loses nothing.
 
-**Resuming** gives back the settings, targets, pauses, favored inputs and their ids, rarity,
-charges, stalls, what's benched, the round and the open grants. There are three differences:
+Choose an allowance that you could bear to lose, well above `max_grant` times your workers and well
+below the budget. However often you crash, the trials run fit the budget, provided that you do this:
 
-- The save's whole allowance counts as spent, since it may have been run. If you know how many
-  trials were run under grants given after the save, pass `Some(count)`, and only those are spent. A
-  count below 0 or above the allowance, as it was cut, is refused. These trials count against no
-  target, input, share or bonus. Shares that were owed are still owed, as far as the budget goes.
-- No new grant has an id that could have been given after the save, and settling such a lost grant
-  is refused.
-- The allowance is 0 until you save again.
+- Store each save before any worker asks for more work, and save as soon as you change the budget.
+- Resume from the latest save, in one process. The library can't tell that a save is stale.
+- Count truly. Settle each grant that was open at the save with all that was ever run under it, or
+  in full if you don't know, and don't run it again.
+- Keep your inputs as they were at the save. Later reports are lost, and their ids may be reused.
 
-So a planned stop is a save with an allowance of 0, and loses nothing. However often you crash, the
-trials run stay within the budget and no grant id is given twice, so long as you do your part:
+A damaged save is refused, and so is one in a newer format. Saves aren't signed or encrypted, so a
+forged one that breaks no rule is believed.
 
-- **Store each save before any worker asks for more work.** If that fails, ask for none until
-  another has been stored.
-- **Save as soon as you change the budget.** A save holds the budget as it then stood, so a crash
-  undoes a later change. A cut that's lost no longer limits the trials.
-- **Resume from the latest save, in one process.** The library can't tell that a save is stale, or
-  has been resumed elsewhere too.
-- **Count truly.** Grants that were open at the save are open again, even if you settled them later.
-  Settle each with all that was ever run under it, or in full if you don't know. Don't run it
-  afresh.
-- **Keep your inputs as they were at the save.** Later reports are lost, and their input ids may be
-  given again. So an input that was dropped since is needed again, and one that was kept since
-  isn't. The sample harness writes the save, its inputs and its findings as one file.
+A call that panics, or passes a memory limit that you set with `stet::Limits`, is aborted with a
+`CallError`. If its `handles_closed` is true, the scheduler is gone, and you have to resume from a
+save. [abort.rs](hosts/rust/tests/abort.rs) shows how. If the machine itself runs out of memory, the
+process may end instead.
 
-**Choosing an allowance.** It's what a crash can cost the budget, and it also sets how often you
-save. So take the trials that you run in the time that you could bear to lose. At 2,000 trials a
-second, 600,000 means a save every five minutes. Keep it well above `max_grant` times your workers,
-or you'll save for nearly every grant. Keep it well below the budget, or one crash with no count
-ends the engagement. Since reports aren't limited, save at once if there's one that you can't lose.
+## The limits of the sample harness
 
-**Bad bytes.** A save that's empty, cut short, lengthened or has a byte changed is refused as
-`Damaged`, and one from a newer format as `NewerFormat`. Saves aren't signed or encrypted. A forged
-one is refused if it breaks a rule, but one that only lies, say about the budget, is believed.
-Saves are written in the second format, and those in the first are still read.
+You can start from [the sample harness](hosts/rust/src/lib.rs), but it falls short in these ways:
 
-## How it decides
-
-- **What's favored.** An input is kept if it reaches a new branch, or can replace a slower favored
-  one. Those that are then unnecessary are dropped, slowest first.
-- **Which target.** A round gives every active target its minimum share. Then each grant of the
-  round's bonus goes to the target that has had the fewest trials since it last reached a new
-  branch.
-- **Which input.** The favored one with the lowest (trials so far + 1) × run time × reports that
-  reached its rarest branch. So a branch that's ten times as rare earns ten times the time.
-- **A branch that isn't reached again,** such as start-up code. Until a report reaches an input's
-  rarest branch again, it counts as reached at least once for every four of that input's reported
-  trials since. The input then gets twice the time of one whose every trial reaches its own branch.
-  Trials count as reported if as many reports came while their grant was open. One hit restores the
-  branch's rarity, so one that's reached now and then can still take most of the trials.
-- **Stopping early.** If a target reaches a new branch while a grant is open, and some of the
-  grant's trials were run, the rest go back to the share or the bonus that they came from. So report
-  a discovery before you settle. A grant that's cut short with no discovery still loses the rest of
-  its turn.
-- **An input that can't run.** A grant that's settled with no trials used costs no budget, but
-  counts in full against its input and its target. The input is *benched*: it goes after its
-  target's other inputs, until one of them runs or all have failed too. So each input can waste one
-  grant for every one that runs, and those come out of its target's share.
-- **A target that can't run.** The target is benched too: it gets no more than its minimum share,
-  until any grant runs or every active target has failed. Meanwhile a bonus that it leaves unused
-  goes to the others, and so does its share, if one of them has none. With one worker, the grants
-  that fail in a row before a target is tried are at most two rounds' minimum shares and two for
-  each target, whatever the budget or the past. But shares are still granted, so one of 1,000 on a
-  one-second input is 1,000 failed grants in each round. Pause a target that you know is broken.
-- **How many trials.** At most `max_grant` (1,000), and as many as fit in `grant_time` (a second).
-
-With 65,900 branches and 1,100 favored inputs, a report of 1,000 branches took 9 to 16 µs, and a
-grant 13 µs. Both grow in step with the favored inputs: with 40,000, a grant took 1 ms. At the
-first size, a save of 3.3 MB took 35 ms, and resuming it 130 ms.
-[NOTES.md](NOTES.md) has the finer rules.
-
-## If a call is aborted
-
-A refusal, or an argument that's out of range, changes nothing, and the scheduler carries on. An
-*abort* is different. It happens if a call passes a memory limit that you set with `stet::Limits`,
-or panics, which is proved to take 2^63 grants with no save. If the machine itself runs out of
-memory, the process may end instead.
-
-An abort returns a `CallError`. If its `handles_closed` is true, the scheduler and all that it held
-are gone, and every later call on it returns `HandleClosed`, even `progress`. So you never get an
-answer from one that's half changed. To carry on, resume from your latest save, as after a crash. If
-`save` ends with `AnswerLost`, the new allowance is in force but you have no bytes, so treat it as a
-save that couldn't be stored. [hosts/rust/tests/abort.rs](hosts/rust/tests/abort.rs) shows both. The
-sample harness just stops, and resumes when it's started again.
+- If a save can't be stored and the fault then clears, the other workers carry on, and the error
+  only comes at the end.
+- It records, and saves at, only a target's first finding.
+- It doesn't record an input that makes a contract panic.
+- It never fuzzes a target whose seed reaches no branch, and gives no error.
+- It starts afresh if its save is a link to a missing file.
+- It knows a contract only by name, so it can't notice different code under a saved name.
 
 ## What's proved
 
-- **Coverage.** A target's favored inputs together reach every branch reported for it, and each
-  reaches one that no other does. An input is credited with just the branches and the run time that
-  were reported for it, and `favored` lists it once with those, under its own id.
-- **What to save.** An input is kept exactly when it reaches a new branch, or can replace a slower
-  one. It's then favored, under an id that its target has never used, except in reports that a crash
-  lost. `dropped` lists exactly the inputs that stopped being favored, once each. So if you save
-  what's kept and delete what's dropped, you hold exactly the favored inputs. The counts
-  `new_branches`, `branches_seen` and `favored_inputs` are exact.
-- **Which input.** A grant is for its target's favored input with the lowest cost, by the formula in
-  "How it decides", worked out exactly. Benched inputs come last, and a tie goes to the older. So an
-  input with a rare branch is never passed over for one with only commoner branches, unless it's
-  benched, slower, has had more trials, or its reported trials keep missing that branch. Each report
-  counts once for each of its branches. An input's trials are those that workers hold on it, and
-  those charged to it. One that's kept for being faster starts with the most trials of any input
-  that it replaces.
-- **Budget.** Trials spent and trials held never add up to more than the budget. Settling returns
-  exactly the unused trials, and a grant can't be settled twice, or for more than it gave.
-- **Changing the budget.** A new budget is accepted exactly when it covers the trials that are spent
-  or held. Those available move by the difference, the allowance is cut to them, and nothing else
-  changes. A budget that's refused, or is the same as before, changes nothing at all.
-- **Minimum shares.** A target is active exactly when a branch has been reported for it and you
-  haven't paused it. A round only ends when every active target has been granted its minimum share,
-  whether or not those trials were run. The next only begins if the budget can pay them all again,
-  and starts with its whole bonus. No bonus is granted while an active target is owed, and those
-  that are owed take turns. The last round can still give a target less than its share, or nothing:
-  if the budget was too small from the start, if a target joins or is unpaused late, or after a cut
-  or a crash.
-- **Early stops.** Trials go back to a share or to the bonus exactly as "Stopping early" says,
-  except from a grant that was open in a save of the first format.
-- **Stalls.** A target only gets more than its minimum if no active target is less stalled, apart
-  from benched ones. Its stall is the trials that were charged to it since it last reached a new
-  branch, and those in its open grants. Nothing but a new branch resets it.
-- **Work that can't run.** Inputs and targets are benched, and come back, exactly as "How it
-  decides" says, and their unused trials are passed on as it says. A benched input never goes before
-  one of its target's that isn't. A benched target gets only its share while an active one isn't.
-- **Charges.** Settling a grant charges its target with the trials that were run, or with all of
-  them if none were. It charges its input too, if that's still favored. Those counts stop at
-  2^63 - 1.
-- **Grants.** A worker gets at least one trial whenever a target is active, a trial is available and
-  the allowance isn't used up. It gets as many as `max_grant`, `grant_time`, the budget, the
-  allowance and what's left of the share or the bonus allow.
-- **Allowance.** A save sets it, cut to what's available, and changes nothing else. Each grant comes
-  out of it, and only a save raises it. `SaveFirst` is given exactly when it's all that's lacking.
-- **Resuming.** A save that the library wrote is accepted, unless you pass a bad count. It gives
-  back all that "Save it, and resume it" lists, with just the three differences given there. The
-  proof assumes that two maps behave alike if they have the same entries in the same order.
-- **Crashes.** From one save to the next, trials spent and held grow by at most the allowance. Each
-  grant's id is higher than those before it, and a resume skips every id that could have been given
-  since its save.
-- **Bad bytes.** A save that's cut short, lengthened or has one byte changed is refused as damaged.
-  Whatever the bytes, `resume` doesn't panic, and all of this list holds of a scheduler that it
-  returns, taking the save's word for what happened before.
-- **Panics.** No call panics, for any arguments that are in range, until a count of grants or rounds
-  passes 2^63 - 1, which can't happen once it has been saved or resumed. That assumes that memory
-  doesn't run out.
+The proofs cover one call at a time, and leave out the Rust wrapper and the sample harness.
 
-The proofs are about one call at a time, and leave out the Rust wrapper and the sample harness.
-Every call is proved to end, but not how soon.
+- The favored inputs reach every reported branch, and each reaches one that no other does. If you
+  save what's kept and delete what's dropped, you hold exactly those inputs.
+- Trials spent and held never exceed the budget, even as it changes. Settling returns exactly the
+  unused trials, and a grant can't be settled twice, or for more than it gave.
+- No round ends until every active target has been granted its share, though those trials may not
+  have been run. A worker gets a grant whenever a target is active, a trial is available and the
+  allowance isn't used up.
+- Each call follows the rules in "How it decides", apart from what's listed below as only tested.
+  One exception is that a grant from a save in the old, first format has no early stop or misses,
+  and passes no trials on.
+- A new budget is accepted exactly when it covers the trials that are spent or held, and it changes
+  only the trials available and the allowance.
+- Between saves, trials spent and held grow by at most the allowance, and each grant's id is higher
+  than those before it. A save that the library wrote resumes with just the three differences above,
+  unless you pass a bad count. That assumes that maps with the same entries in order behave alike.
+- A save that's cut short, lengthened or has one byte changed is refused. Whatever the bytes, this
+  list holds of a scheduler that `resume` returns, taking the save's word for what came before.
+- Every call ends, though it isn't proved how soon. None panics while memory lasts, unless an
+  engagement that has never been saved reaches 2^63 - 1 grants or rounds.
 
-## What's only tested, or checked at run time
+## What's only tested
 
-- **Against a plain model,** on small numbers and huge ones: which inputs are dropped when there's a
-  choice, and the order of each list.
-- **On examples:** that a branch that's ten times as rare ends up with ten times the time.
-- **On random cases:** that a resumed scheduler goes on answering as the original would have, and
-  that the trials really run, over many crashes and changes of budget, fit the budget in force.
-- **What the rules add up to,** also on random cases. A target whose workers stop early runs about
-  as many trials as if they hadn't. Each input gets a real part of the trials, beside a branch that
-  isn't reached again. Work that can't run takes only so many grants in a row, and the engagement
-  finishes if anything can run.
-- **From Rust:** up to eight threads, an abort, and killing the sample harness, though not a power
-  cut. Also that long paths don't slow a grant down, and that a large save and resume each take
-  under a second.
+- A plain model checks which inputs are dropped when there's a choice, and the order of each list.
+- Examples and random cases check what the rules add up to over many calls. A branch that's ten
+  times as rare gets ten times the time, start-up code starves no input, and stopping early costs a
+  target about nothing. Work that can't run wastes only so many grants, and an engagement finishes
+  if anything can run.
+- Random cases check that a resumed scheduler answers as the original would have, and that the
+  trials really run, over many crashes and changes of budget, fit the budget in force.
+- Rust tests cover eight threads, an abort, and killing the sample harness, but not a power cut.
+  They also check that long paths don't slow a grant down, and that a large save and resume each
+  take under a second.
 
 The ranges of arguments are checked on every call, and a save's contents on every resume. The
 library takes your word for branches, times and trials used.
