@@ -50,10 +50,13 @@ export fn Scheduler.next(edit self) -> Next {
   }
 
   at = next_in_line(@targets)
+
+  // A new round has changed nothing that the steps at the end rely on.
   prove every i, each in @targets { each.since_discovery.held == @budget.held_for(TargetId(i)) }
   prove every i, each in @targets { identical(each.corpus, was[i].corpus) }
   spec before = @targets
   spec books = @budget
+
   edit chosen = @targets[at]
   Choice { input, run_time, rarest_hits } = chosen.corpus.choose()
   var trials = min(@settings.grant_size(run_time), @budget.grantable())
@@ -77,6 +80,7 @@ export fn Scheduler.next(edit self) -> Next {
     rarest_hits,
   }
 
+  // The targets and the budget still agree on what's held, and on which inputs have been issued.
   prove every i, each in @targets {
     each.since_discovery.held == before[i].since_discovery.held + if i == at { trials } else { 0 }
   }
