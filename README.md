@@ -30,8 +30,8 @@ stet release fuzzsched.stet --lib rust -o dist/rust
 cargo run --release --manifest-path hosts/rust/Cargo.toml
 ```
 
-The counts vary from run to run. If you add `-- FOLDER`, it saves there as it goes, and the same
-command carries on after a crash.
+The counts vary, and not every run makes the finding. If you add `-- FOLDER`, it saves there as it
+goes, and the same command carries on after a crash.
 
 ```text
 target     trials  branches  favored  finding
